@@ -1,0 +1,28 @@
+# Notes
+
+## Open questions about the spec
+- **Does a square that the outline only grazes count?** The spec says both "touches" and
+  "overlapping". Here a square counts if it shares some area with the field, however little. One
+  that shares only an edge or a corner doesn't.
+- **Is a window measured in dates or in time?** The spec asks for the tightest "window of dates",
+  and for tiles "as close together in time as possible". Here dates come first: the fewest UTC
+  dates, and the newest of such windows. Within those dates, the tiles are the closest together in
+  time, and again the newest win a tie.
+- **May a withdrawn tile still be downloaded?** The spec only says that it's flagged. Here only
+  quality staff can download it, and others get 410, so that a customer who saved a manifest earlier
+  doesn't use a bad picture unawares. A withdrawal can't be undone.
+- **Who may order?** The spec has no billing or sign-up. Here anyone can join, but can do nothing
+  until an admin gives them a role. A customer may then order any area.
+
+## Rules that must always hold
+1. Every square that overlaps my field is in my manifest once, and no other square is.
+2. Each of them has one tile of that square, from my dates, within my cloud limit and not withdrawn
+   when I ordered. A square is called unavailable only if it has no such tile.
+3. No narrower window of dates covers the same squares, and of those as narrow I get the newest.
+4. My manifest never changes, and nor does a tile's picture or label.
+5. A withdrawn tile is flagged in every manifest that used it.
+6. Only ground stations add tiles, only quality staff withdraw them, and only I see my manifests.
+7. An upload, a withdrawal or a manifest that was acknowledged is never lost.
+
+## Other rules
+- A member has one role at a time. Being an admin isn't a role, and only lets one give roles.
