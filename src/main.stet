@@ -4,6 +4,7 @@
 import cores
 import settings
 import system
+import server/attachments
 import server/auth
 import server/config
 import server/http
@@ -11,9 +12,19 @@ import server/members
 import server/saved_state
 import ./accounts
 import ./state { admin_role, database }
+import ./tiles
+
+// The archive is the company's own, so only the disk limits what its stations may upload.
+const store_options = saved_state.Options {
+  files: attachments.Options {
+    max_bytes_per_owner: system.no_limit,
+    max_files_per_owner: system.no_limit,
+  },
+}
 
 fn add_routes(edit router: http.Router<Text>) {
   accounts.add_routes(edit router)
+  tiles.add_routes(edit router)
   router.health("/healthz", () => true)
 }
 
@@ -29,7 +40,7 @@ fn main() {
 
   // Check the settings first, since opening the data may upgrade it, and that can't be undone.
   http_config.validate(host)
-  with saved_state.Store = database.open() {
+  with saved_state.Store = database.open(store_options) {
     members.add_admin_from_env("ADMIN_NAME", "ADMIN_PASSWORD", database, admin_role)
     cores.each(config.core_count(port), _ => {
       http.serve(

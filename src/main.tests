@@ -1,8 +1,10 @@
 // These tests run the real server on a simulated network, disk and clock, which starts on
 // 2027-03-01.
+import codec
+import sha256
 import server/access_test { Customer }
 import server/request_search
-import server/scenarios { Reply, TestClient, anonymous, as_user }
+import server/scenarios { Reply, TestClient, anonymous, as_user, kill, start }
 
 fn with_server(scenario: fn()) {
   scenarios.run(main, settings: ["ADMIN_NAME=boss", "ADMIN_PASSWORD=boss password"], scenario)
@@ -42,20 +44,97 @@ test "only an admin gives a role, and only a known one to a known member" with s
   })
 }
 
+// `when` is a day and a time in February 2027, such as "03T14:00".
+fn send_tile(station: TestClient, x: Int, y: Int, when: Str, cloud: Str, image: Str) -> Reply {
+  path = "/tiles?x={x}&y={y}&taken_at=2027-02-{when}:00Z&cloud={cloud}"
+  station.call_with_bytes("POST", path, image)
+}
+
+// Uploads a new tile, and returns its id.
+fn add_tile(station: TestClient, x: Int, y: Int, when: Str, cloud: Str = "0") -> Text {
+  reply = send_tile(station, x, y, when, cloud, "picture of {x},{y} at {when}")
+  expect reply.status() == 201
+  reply.text_at("id")
+}
+
+test "a tile comes back byte for byte, with its label, after a crash" with scenarios {
+  with_server(() => {
+    (station, ann) = (member("station", "station"), member("ann", "customer"))
+    image: List<u8> = [0, 255, 13, 10, 128]
+    path = "/tiles?x=-3&y=7&taken_at=2027-02-03T11:00:00-03:00&cloud=12.5"
+    id = station.call_with_bytes("POST", path, image).text_at("id")
+    kill()
+    start([])
+
+    tile = ann.get("/tiles/{id}")
+    expect tile.int_at("x") == -3 and tile.int_at("y") == 7 and tile.int_at("bytes") == 5
+    expect tile.text_at("taken_at") == "2027-02-03T14:00:00.000Z"
+    expect tile.json_at("cloud") == "12.50"
+    expect tile.text_at("sha256") == codec.hex(sha256.sha256(image))
+    expect ann.get(tile.text_at("url")).bytes() == image
+    expect ann.get("/tiles/unknown/image").status() == 404
+  })
+}
+
+test "a tile that arrives twice is kept once" with scenarios {
+  with_server(() => {
+    (north, south) = (member("north", "station"), member("south", "station"))
+    id = send_tile(north, 0, 0, "03T14:00", "5", "picture").text_at("id")
+    again = send_tile(south, 0, 0, "03T14:00", "5", "picture")
+    expect again.status() == 200 and again.text_at("id") == id
+    expect south.get("/tiles/{id}/image").body == "picture"
+    expect send_tile(south, 0, 0, "03T14:00", "5", "reprocessed").status() == 201
+    expect send_tile(south, 0, 0, "03T14:00", "6", "picture").status() == 201
+  })
+}
+
+test "a tile with a bad label or no image is refused" with scenarios {
+  with_server(() => {
+    station = member("station", "station")
+    for cloud in ["-1", "100.01", "1.234", "some", ""] {
+      expect send_tile(station, 0, 0, "03T14:00", cloud, "picture").status() == 400
+    }
+
+    expect send_tile(station, 1_000_000, 0, "03T14:00", "0", "picture").status() == 400
+    expect send_tile(station, 0, 0, "30T14:00", "0", "picture").status() == 400
+    expect send_tile(station, 0, 0, "03T14:00", "0", "").text_at("error") == "empty_tile"
+    future = "/tiles?x=0&y=0&taken_at=2027-03-01T10:00:00Z&cloud=0"
+    expect station.call_with_bytes("POST", future, "picture").text_at("error") == "future_tile"
+  })
+}
+
+test "only a station uploads, and a member without a role gets nothing" with scenarios {
+  with_server(() => {
+    (station, stranger) = (member("station", "station"), sign_up("stranger"))
+    id = add_tile(station, 0, 0, "03T14:00")
+    for client in [member("ann", "customer"), member("quinn", "quality"), stranger] {
+      expect send_tile(client, 0, 0, "04T14:00", "0", "picture").status() == 403
+    }
+
+    expect stranger.get("/tiles/{id}").status() == 403
+    expect stranger.get("/tiles/{id}/image").status() == 403
+    expect log_in("boss").put("/members/station/role", `{"role":null}`).status() == 204
+    expect send_tile(station, 0, 0, "04T14:00", "0", "picture").status() == 403
+  })
+}
+
 // The next two tests find each route by themselves, and copy the requests that are sent here.
 fn set_up_customer(name: Str) -> Customer {
   (owner, spare) = (member(name, "customer"), log_in(name))
+  station = member("{name}-station", "station")
+  tile = send_tile(station, 0, 0, "03T14:00", "0", codec.hex(name)).text_at("id")
+  _ = owner.get("/tiles/{tile}/image")
   Customer {
     people: [owner],
-    staff: [log_in("boss")],
-    staff_only: ["/members/*"],
+    staff: [log_in("boss"), station],
+    staff_only: ["/members/*", "POST /tiles"],
     leavers: [(spare, spare.new_request("POST", "/logout", ""))],
   }
 }
 
 test "each route keeps customers apart" with scenarios {
   set_time_limit(5m)
-  access_test.run(with_server, set_up_customer)
+  access_test.run(with_server, set_up_customer, [:shared("/tiles/*")])
 }
 
 test "no sequence of requests breaks a rule" (seed: request_search.Seed) with scenarios {

@@ -1,7 +1,9 @@
 // The stored data, and the rules that every change to it has to follow.
 import json { Json }
+import server/attachments
 import server/saved_state { Tx }
 import server/store
+import ./labels { Label }
 
 // The library's role for an admin. It's apart from a `Role`, which an admin hands out.
 pub const admin_role = 1
@@ -9,31 +11,62 @@ pub const admin_role = 1
 pub type Role = customer | station | quality
 pub Role is Json
 
+pub data Tile { label: Label, image: attachments.File, station: Text }
+
+// The key is x, y and the time when the tile was taken.
+pub data TileIndexes { place: store.Index<(Int, Int, Moment)> }
+
+pub TileIndexes is store.Indexes<Text, Tile> {
+  fn add_keys(edit self, _id: Text, tile: Tile) {
+    @place.add((tile.label.square.x, tile.label.square.y, tile.label.taken_at))
+  }
+}
+
 pub type State {
   pub roles: store.Table<Text, Role> = store.Table(),  // by member id
+  pub tiles: store.Table<Text, Tile, store.InMemory, TileIndexes> = store.Table(),
 }
 
 pub State is store.Tables
 
 pub const database = saved_state.Database<State>.new()
 
-// Deletes what belongs to a member who has left. The library calls it as that member.
+// Returns the id of the tile that has this label and image, as when two stations heard one pass.
+pub fn State.find_copy(self, label: Label, sha256: Str) -> Text? {
+  for row in @tiles.all_with_key(it => it.place, (label.square.x, label.square.y, label.taken_at)) {
+    tile = row.value()
+    if tile.label == label and tile.image.sha256 == sha256 { return row.key() }
+  }
+
+  none
+}
+
+// Deletes what belongs to a member who has left. The library calls it as that member. A station's
+// tiles stay, since manifests use them.
 pub fn State.remove_member(edit self, edit tx: Tx, _member_id: Str) {
-  State { roles: _ } = self  // A new table won't compile until it's listed here.
+  State { roles: _, tiles: _ } = self  // A new table won't compile until it's listed here.
   @roles.remove(tx.user_id)
 }
 
 pub State is saved_state.Stored {
   keeps_members = true
+  keeps_files = true
 
   // This runs after every change, whichever route made it. If a rule is broken, nothing is saved.
   fn rules(before: State, after: State, edit tx: Tx) {
-    State { roles } = after  // A new table won't compile until it's listed here.
+    State { roles, tiles } = after  // A new table won't compile until it's listed here.
+    own_role = before.roles.get(tx.user_id)
 
     given_by_admin = roles.all_changes(before.roles, (member, _, role) => {
       tx.role >= admin_role or (member == tx.user_id and role is none)
     })
 
     tx.guard_rule("only an admin gives roles", given_by_admin)
+
+    added_by_station = tiles.all_changes(before.tiles, (_, earlier, _) => {
+      earlier is none and own_role == :station
+    })
+
+    tx.guard_rule("only a station adds a tile, and it never changes", added_by_station)
   }
 }

@@ -1,12 +1,20 @@
 // These tests break each rule in `State.rules` on purpose. The routes never do, so nothing else
 // would notice if a rule were weakened or removed.
 
+import ./labels { Square }
+
+fn tile(image: Str) -> Tile {
+  label = Label { square: Square { x: 0, y: 0 }, taken_at: Moment.epoch(), cloud: 0 }
+  Tile { label, image: attachments.fake_file(image), station: "station" }
+}
+
 fn sample_state() -> State {
   var state = State {}
   state.roles.put("ann", :customer)
   state.roles.put("bo", :customer)
   state.roles.put("station", :station)
   state.roles.put("quality", :quality)
+  state.tiles.put("good", tile("good"))
   state
 }
 
@@ -25,4 +33,14 @@ test "only an admin gives roles" {
   expect is_allowed("ann", state => state.roles.remove("ann"))
   expect not is_allowed("ann", state => state.roles.put("ann", :quality))
   expect not is_allowed("ann", state => state.roles.remove("bo"))
+}
+
+test "only a station adds a tile, and it never changes" {
+  expect is_allowed("station", state => state.tiles.put("new", tile("new")))
+  expect not is_allowed(
+    each("ann", "quality", "admin"),
+    state => state.tiles.put("new", tile("new")),
+  )
+  expect not is_allowed("station", state => state.tiles.put("good", tile("other")))
+  expect not is_allowed("station", state => state.tiles.remove("good"))
 }

@@ -1,0 +1,35 @@
+// Who may do what. Handlers don't test the caller themselves.
+import error
+import server/http { SignedIn }
+import server/saved_state { Tx }
+import ./state { Role, State }
+
+pub type Action = get_tile | upload
+
+table may(role: Role, action: Action) -> Bool {
+  _        | :get_tile => true
+  :station | :upload   => true
+  _        | _         => false
+}
+
+// A member whose role allows what they asked to do.
+pub check Viewer { role: Role }
+
+pub fn viewer_for(state: State, caller: SignedIn<Text>, action: Action) -> Viewer {
+  Viewer { role: permitted_role(state, caller.id, action) }
+}
+
+// Use this inside a change, so that a proof of the rules knows who it's for.
+pub fn writer_for(state: State, tx: Tx, action: Action) -> Viewer {
+  Viewer { role: permitted_role(state, tx.user_id, action) }
+}
+
+fn permitted_role(state: State, member: Str, action: Action) -> Role {
+  role = state.roles.get(member)
+    else fail error.forbidden("An admin has to give you a role first.", code: "no_role")
+  if not may(role, action) {
+    fail error.forbidden("Your role can't do that.", code: "not_allowed")
+  }
+
+  role
+}

@@ -1,0 +1,104 @@
+// The routes that add tiles to the archive and read them back.
+import error
+import json { Json }
+import server/attachments
+import server/http { Request, Response, SignedIn }
+import server/rules
+import server/verbs { Verbs }
+import ./access
+import ./labels { CloudCover, GridIndex, Label, Square }
+import ./state { database, State, Tile }
+
+const max_image_bytes = 256 << 20
+
+// A tile from the future would win every tie, so a station's clock may be only this far ahead.
+const max_clock_lead = 5m
+
+pub fn add_routes(edit router: http.Router<Text>) {
+  router.read("GET /tiles/:id", show)
+  router.stream("GET /tiles/:id/image", download)
+  router.with(http.Options { max_body: max_image_bytes, stream_body: true }, group => {
+    group.write_stream("POST /tiles", upload)
+  })
+}
+
+data TileView {
+  id: Text,
+  x: Int,
+  y: Int,
+  taken_at: Moment,
+  cloud: CloudCover,
+  bytes: Int,
+  sha256: Text,
+  url: Text,
+}
+
+TileView is Json { writes_null = true }
+
+fn view(state: State, id: Str) -> TileView? {
+  Tile { label, image, .. } = try state.tiles.get(id)
+  TileView {
+    id,
+    x: label.square.x,
+    y: label.square.y,
+    taken_at: label.taken_at,
+    cloud: label.cloud,
+    bytes: image.blob.size,
+    sha256: image.sha256,
+    url: "/tiles/{id}/image",
+  }
+}
+
+data SentLabel is http.Query { x: GridIndex, y: GridIndex, taken_at: Moment, cloud: CloudCover }
+
+fn upload(caller: SignedIn<Text>, edit out: http.Stream, request: Request, sent: SentLabel) {
+  label = Label {
+    square: Square { x: sent.x, y: sent.y },
+    taken_at: sent.taken_at,
+    cloud: sent.cloud,
+  }
+
+  attachments.receive(
+    request,
+    rules.caller(caller),
+    database.upload_folder(),
+    max_image_bytes,
+    edit out,
+    database,
+    (state, tx) => {
+      _ = access.writer_for(state, tx, :upload)
+      is_past = label.taken_at <= tx.now + max_clock_lead
+      error.check(is_past, "taken_at is in the future.", code: "future_tile")
+      tx.user_id
+    },
+    (state, tx, image) => {
+      _ = access.writer_for(state, tx, :upload)
+      error.check(image.blob.size > 0, "The body has to be the tile's image.", code: "empty_tile")
+      if state.find_copy(label, image.sha256) is some(known) { return respond(state, 200, known) }
+      id = tx.new_id()
+      state.tiles.insert(id, Tile { label, image, station: tx.user_id })
+      respond(state, 201, id)
+    },
+  )
+}
+
+fn respond(state: State, status: u16, id: Str) -> Response {
+  http.json_of(status, view(state, id) else panic("the tile was just found or saved"))
+}
+
+fn show(caller: SignedIn<Text>, request: Request, id: Str) -> TileView {
+  database.read(request, state => {
+    _ = access.viewer_for(state, caller, :get_tile)
+    error.found(view(state, id))
+  })
+}
+
+fn download(caller: SignedIn<Text>, edit out: http.Stream, request: Request, id: Str) {
+  tile = database.read(request, state => {
+    _ = access.viewer_for(state, caller, :get_tile)
+    error.found(state.tiles.get(id))
+  })
+
+  folder = database.upload_folder()
+  attachments.send(request, folder, tile.image, "application/octet-stream", "{id}.tile", edit out)
+}
