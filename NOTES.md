@@ -27,3 +27,4 @@
 ## Other rules
 - A member has one role at a time. Being an admin isn't a role, and only lets one give roles.
 - A station's tiles stay when its account is deleted.
+- Withdrawing a tile again changes nothing, so the first time and reason stand.

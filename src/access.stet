@@ -4,12 +4,13 @@ import server/http { SignedIn }
 import server/saved_state { Tx }
 import ./state { Role, State }
 
-pub type Action = get_tile | upload
+pub type Action = get_tile | upload | browse | withdraw | get_withdrawn_image
 
-table may(role: Role, action: Action) -> Bool {
-  _        | :get_tile => true
-  :station | :upload   => true
-  _        | _         => false
+table role_allows(role: Role, action: Action) -> Bool {
+  _        | :get_tile          => true
+  :station | :upload or :browse => true
+  :quality | :browse or :withdraw or :get_withdrawn_image => true
+  _        | _                  => false
 }
 
 // A member whose role allows what they asked to do.
@@ -24,10 +25,12 @@ pub fn writer_for(state: State, tx: Tx, action: Action) -> Viewer {
   Viewer { role: permitted_role(state, tx.user_id, action) }
 }
 
+pub fn Viewer.may(self, action: Action) -> Bool { role_allows(@role, action) }
+
 fn permitted_role(state: State, member: Str, action: Action) -> Role {
   role = state.roles.get(member)
     else fail error.forbidden("An admin has to give you a role first.", code: "no_role")
-  if not may(role, action) {
+  if not role_allows(role, action) {
     fail error.forbidden("Your role can't do that.", code: "not_allowed")
   }
 

@@ -1,6 +1,7 @@
 // These tests run the real server on a simulated network, disk and clock, which starts on
 // 2027-03-01.
 import codec
+import json
 import sha256
 import server/access_test { Customer }
 import server/request_search
@@ -118,16 +119,59 @@ test "only a station uploads, and a member without a role gets nothing" with sce
   })
 }
 
+fn withdraw(client: TestClient, id: Str, reason: Str = "blurred") -> Reply {
+  client.post("/tiles/{id}/withdrawal", json.object().put("reason", reason).finish())
+}
+
+test "quality staff withdraw a tile for good, and only they can still download it" with scenarios {
+  with_server(() => {
+    (station, ann) = (member("station", "station"), member("ann", "customer"))
+    quinn = member("quinn", "quality")
+    id = send_tile(station, 0, 0, "03T14:00", "0", "picture").text_at("id")
+    expect withdraw(station, id).status() == 403 and withdraw(ann, id).status() == 403
+    expect withdraw(quinn, "unknown").status() == 404 and withdraw(quinn, id, " ").status() == 400
+    expect ann.get("/tiles/{id}").json_at("withdrawn") == "null"
+
+    expect withdraw(quinn, id, "blurred").status() == 200
+    expect withdraw(quinn, id, "striped").text_at("withdrawn.reason") == "blurred"
+    expect ann.get("/tiles/{id}").text_at("withdrawn.reason") == "blurred"
+    expect ann.get("/tiles/{id}/image").status() == 410
+    expect quinn.get("/tiles/{id}/image").body == "picture"
+
+    // Sending it again doesn't bring it back.
+    again = send_tile(station, 0, 0, "03T14:00", "0", "picture")
+    expect again.text_at("id") == id and again.text_at("withdrawn.reason") == "blurred"
+  })
+}
+
+test "staff page through a square's tiles, newest first" with scenarios {
+  with_server(() => {
+    (station, quinn) = (member("station", "station"), member("quinn", "quality"))
+    ids = ["05T14:00", "09T14:00", "01T14:00"].map(when => add_tile(station, 2, -1, when))
+    _ = add_tile(station, 2, 0, "06T14:00")
+
+    first = quinn.get("/tiles?x=2&y=-1&limit=2")
+    expect first.text_at("tiles.0.id") == ids[1] and first.text_at("tiles.1.id") == ids[0]
+    second = quinn.get("/tiles?x=2&y=-1&limit=2&cursor={first.text_at("next")}")
+    expect second.int_at("tiles.size") == 1 and second.text_at("tiles.0.id") == ids[2]
+    expect second.json_at("next") == "null"
+    expect member("ann", "customer").get("/tiles?x=2&y=-1").status() == 403
+  })
+}
+
 // The next two tests find each route by themselves, and copy the requests that are sent here.
 fn set_up_customer(name: Str) -> Customer {
   (owner, spare) = (member(name, "customer"), log_in(name))
   station = member("{name}-station", "station")
   tile = send_tile(station, 0, 0, "03T14:00", "0", codec.hex(name)).text_at("id")
   _ = owner.get("/tiles/{tile}/image")
+  quality = member("{name}-quality", "quality")
+  _ = withdraw(quality, send_tile(station, 0, 0, "04T14:00", "0", codec.hex(name)).text_at("id"))
+  _ = quality.get("/tiles?x=0&y=0")
   Customer {
     people: [owner],
-    staff: [log_in("boss"), station],
-    staff_only: ["/members/*", "POST /tiles"],
+    staff: [log_in("boss"), station, quality],
+    staff_only: ["/members/*", "GET POST /tiles", "/tiles/:id/withdrawal"],
     leavers: [(spare, spare.new_request("POST", "/logout", ""))],
   }
 }

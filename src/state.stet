@@ -22,9 +22,13 @@ pub TileIndexes is store.Indexes<Text, Tile> {
   }
 }
 
+pub type Reason = Text where not it.is_blank() and it.size <= 500, "must be 1 to 500 bytes of text"
+pub data Withdrawal { at: Moment, by: Text, reason: Reason }
+
 pub type State {
   pub roles: store.Table<Text, Role> = store.Table(),  // by member id
   pub tiles: store.Table<Text, Tile, store.InMemory, TileIndexes> = store.Table(),
+  pub withdrawals: store.Table<Text, Withdrawal> = store.Table(),  // by tile id
 }
 
 pub State is store.Tables
@@ -44,7 +48,8 @@ pub fn State.find_copy(self, label: Label, sha256: Str) -> Text? {
 // Deletes what belongs to a member who has left. The library calls it as that member. A station's
 // tiles stay, since manifests use them.
 pub fn State.remove_member(edit self, edit tx: Tx, _member_id: Str) {
-  State { roles: _, tiles: _ } = self  // A new table won't compile until it's listed here.
+  // A new table won't compile until it's listed here.
+  State { roles: _, tiles: _, withdrawals: _ } = self
   @roles.remove(tx.user_id)
 }
 
@@ -54,7 +59,8 @@ pub State is saved_state.Stored {
 
   // This runs after every change, whichever route made it. If a rule is broken, nothing is saved.
   fn rules(before: State, after: State, edit tx: Tx) {
-    State { roles, tiles } = after  // A new table won't compile until it's listed here.
+    // A new table won't compile until it's listed here.
+    State { roles, tiles, withdrawals } = after
     own_role = before.roles.get(tx.user_id)
 
     given_by_admin = roles.all_changes(before.roles, (member, _, role) => {
@@ -68,5 +74,11 @@ pub State is saved_state.Stored {
     })
 
     tx.guard_rule("only a station adds a tile, and it never changes", added_by_station)
+
+    withdrawn_by_quality = withdrawals.all_changes(before.withdrawals, (tile, earlier, _) => {
+      earlier is none and own_role == :quality and tiles.has(tile)
+    })
+
+    tx.guard_rule("only quality staff withdraw a tile, and that's final", withdrawn_by_quality)
   }
 }

@@ -8,6 +8,10 @@ fn tile(image: Str) -> Tile {
   Tile { label, image: attachments.fake_file(image), station: "station" }
 }
 
+fn withdraw(edit state: State, id: Str, reason: Reason = "blurred") {
+  state.withdrawals.put(id, Withdrawal { at: Moment.epoch(), by: "quality", reason })
+}
+
 fn sample_state() -> State {
   var state = State {}
   state.roles.put("ann", :customer)
@@ -15,6 +19,8 @@ fn sample_state() -> State {
   state.roles.put("station", :station)
   state.roles.put("quality", :quality)
   state.tiles.put("good", tile("good"))
+  state.tiles.put("bad", tile("bad"))
+  withdraw(edit state, "bad")
   state
 }
 
@@ -43,4 +49,12 @@ test "only a station adds a tile, and it never changes" {
   )
   expect not is_allowed("station", state => state.tiles.put("good", tile("other")))
   expect not is_allowed("station", state => state.tiles.remove("good"))
+}
+
+test "only quality staff withdraw a tile, and that's final" {
+  expect is_allowed("quality", state => withdraw(edit state, "good"))
+  expect not is_allowed(each("ann", "station", "admin"), state => withdraw(edit state, "good"))
+  expect not is_allowed("quality", state => withdraw(edit state, "unknown"))
+  expect not is_allowed("quality", state => withdraw(edit state, "bad", "another reason"))
+  expect not is_allowed("quality", state => state.withdrawals.remove("bad"))
 }

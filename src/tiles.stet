@@ -1,4 +1,4 @@
-// The routes that add tiles to the archive and read them back.
+// The routes that add tiles to the archive, read them back and withdraw them.
 import error
 import json { Json }
 import server/attachments
@@ -7,7 +7,7 @@ import server/rules
 import server/verbs { Verbs }
 import ./access
 import ./labels { CloudCover, GridIndex, Label, Square }
-import ./state { database, State, Tile }
+import ./state { database, Reason, State, Tile, Withdrawal }
 
 const max_image_bytes = 256 << 20
 
@@ -15,11 +15,21 @@ const max_image_bytes = 256 << 20
 const max_clock_lead = 5m
 
 pub fn add_routes(edit router: http.Router<Text>) {
+  router.read("GET /tiles", list)
   router.read("GET /tiles/:id", show)
+  router.write("POST /tiles/:id/withdrawal", withdraw)
   router.stream("GET /tiles/:id/image", download)
   router.with(http.Options { max_body: max_image_bytes, stream_body: true }, group => {
     group.write_stream("POST /tiles", upload)
   })
+}
+
+// It leaves out who withdrew the tile, since customers see it.
+pub data WithdrawalView is Json { at: Moment, reason: Text }
+
+pub fn withdrawal_view(state: State, tile_id: Str) -> WithdrawalView? {
+  withdrawal = try state.withdrawals.get(tile_id)
+  WithdrawalView { at: withdrawal.at, reason: withdrawal.reason }
 }
 
 data TileView {
@@ -31,6 +41,7 @@ data TileView {
   bytes: Int,
   sha256: Text,
   url: Text,
+  withdrawn: WithdrawalView?,
 }
 
 TileView is Json { writes_null = true }
@@ -46,6 +57,7 @@ fn view(state: State, id: Str) -> TileView? {
     bytes: image.blob.size,
     sha256: image.sha256,
     url: "/tiles/{id}/image",
+    withdrawn: withdrawal_view(state, id),
   }
 }
 
@@ -95,10 +107,44 @@ fn show(caller: SignedIn<Text>, request: Request, id: Str) -> TileView {
 
 fn download(caller: SignedIn<Text>, edit out: http.Stream, request: Request, id: Str) {
   tile = database.read(request, state => {
-    _ = access.viewer_for(state, caller, :get_tile)
+    viewer = access.viewer_for(state, caller, :get_tile)
+    if state.withdrawals.has(id) and not viewer.may(:get_withdrawn_image) {
+      fail error.new(410, "Quality staff have withdrawn this tile.", code: "withdrawn")
+    }
+
     error.found(state.tiles.get(id))
   })
 
   folder = database.upload_folder()
   attachments.send(request, folder, tile.image, "application/octet-stream", "{id}.tile", edit out)
+}
+
+type PageSize = Int where 1 <= it <= 200
+data Wanted is http.Query { x: GridIndex, y: GridIndex, cursor: Text = "", limit: PageSize = 50 }
+data TilePage { tiles: List<TileView>, next: Text? }
+TilePage is Json { writes_null = true }
+
+// Lists one square's tiles, newest first.
+fn list(caller: SignedIn<Text>, request: Request, wanted: Wanted) -> TilePage {
+  database.read(request, state => {
+    _ = access.viewer_for(state, caller, :browse)
+    rows = state.tiles.all_by(it => it.place).under((wanted.x, wanted.y)).reversed()
+    page = rows.page(wanted.cursor, wanted.limit, (id, _) => view(state, id))
+    TilePage { tiles: page.items, next: page.next }
+  })
+}
+
+data NewWithdrawal is Json { reason: Reason }
+
+// If the tile is already withdrawn, the first time and reason stand.
+fn withdraw(caller: SignedIn<Text>, request: Request, id: Str, new: NewWithdrawal) -> Response {
+  database.write(request, caller, (state, tx) => {
+    _ = access.writer_for(state, tx, :withdraw)
+    if not state.tiles.has(id) { fail error.not_found() }
+    if not state.withdrawals.has(id) {
+      state.withdrawals.insert(id, Withdrawal { at: tx.now, by: tx.user_id, reason: new.reason })
+    }
+
+    respond(state, 200, id)
+  })
 }
