@@ -1,0 +1,179 @@
+// Chooses a tile for each square of an order. It narrows twice: first to the fewest dates, and then
+// within those dates to the shortest time, so that two passes on one day aren't mixed needlessly.
+import time { Date }
+import ./labels { CloudCover }
+import ./window { covers, is_no_worse, Tick, tightest, Window }
+
+// What the customer will accept. The dates are in UTC, and all three limits are inclusive.
+pub data Terms { from: Date, to: Date, max_cloud: CloudCover }
+
+// A tile in the archive, as the picker sees it.
+pub data Candidate { id: Text, taken_at: Moment, cloud: CloudCover, is_withdrawn: Bool }
+
+// `days` counts days since 1970, and `span` counts microseconds.
+pub data Windows { days: Window, span: Window }
+
+// `tiles` has an item for each square, which is none if that square is unavailable. If they all
+// are, there are no windows.
+pub data Choice { windows: Windows?, tiles: List<Candidate?> }
+
+// Takes each square's candidates, in any order.
+pub fn choose(terms: Terms, squares: [List<Candidate>]) -> Choice {
+  // Each square gets one of its own acceptable tiles, unless it has none.
+  claim result.tiles.size == squares.size
+  claim every i in 0..squares.size {
+    match result.tiles[i] {
+      some(tile) => squares[i].has(tile) and is_acceptable(terms, tile)
+      none => every tile in squares[i] { not is_acceptable(terms, tile) }
+    }
+  }
+
+  // The tiles are all inside the windows.
+  claim every chosen in result.tiles {
+    if chosen is some(tile) {
+      result.windows is some(windows)
+        and is_on(windows.days, tile)
+        and is_during(windows.span, tile)
+    }
+  }
+
+  // No other dates that would serve the same squares are fewer, or as few and newer.
+  claim if result.windows is some(windows) {
+    every rival: Window {
+      if days_serve(rival, terms, squares) { is_no_worse(windows.days, rival) }
+    }
+  }
+
+  // The same goes for any other span of time within those dates.
+  claim if result.windows is some(windows) {
+    every rival: Window {
+      if span_serves(rival, windows.days, terms, squares) { is_no_worse(windows.span, rival) }
+    }
+  }
+
+  days = tightest_days(terms, squares)
+    else return Choice { windows: none, tiles: List.filled(squares.size, none) }
+  windows = Windows { days, span: tightest_span(terms, squares, days) }
+  Choice { windows, tiles: squares.map(candidates => newest(terms, candidates, windows)) }
+}
+
+spec fn day_of(tile: Candidate) -> Int { tile.taken_at.micros().floor_div(24 * 3600 * 1_000_000) }
+
+spec fn is_acceptable(terms: Terms, tile: Candidate) -> Bool {
+  not tile.is_withdrawn
+    and tile.cloud <= terms.max_cloud
+    and terms.from.day_number() <= day_of(tile) <= terms.to.day_number()
+}
+
+spec fn is_on(days: Window, tile: Candidate) -> Bool { days.first <= day_of(tile) <= days.last }
+
+spec fn is_during(span: Window, tile: Candidate) -> Bool {
+  span.first <= tile.taken_at.micros() <= span.last
+}
+
+spec fn is_available(terms: Terms, candidates: [Candidate]) -> Bool {
+  any tile in candidates { is_acceptable(terms, tile) }
+}
+
+spec fn days_serve(days: Window, terms: Terms, squares: [List<Candidate>]) -> Bool {
+  every candidates in squares {
+    if is_available(terms, candidates) {
+      any tile in candidates { is_acceptable(terms, tile) and is_on(days, tile) }
+    }
+  }
+}
+
+spec fn span_serves(span: Window, days: Window, terms: Terms, squares: [List<Candidate>]) -> Bool {
+  every candidates in squares {
+    if is_available(terms, candidates) {
+      any tile in candidates {
+        is_acceptable(terms, tile) and is_on(days, tile) and is_during(span, tile)
+      }
+    }
+  }
+}
+
+const micros_per_day = 86_400_000_000
+
+fn Candidate.instant(self) -> Tick { @taken_at.micros() }
+fn Candidate.day(self) -> Tick { @instant().floor_div(micros_per_day) }
+
+fn Terms.accept(self, tile: Candidate) -> Bool {
+  claim result == is_acceptable(self, tile)
+
+  if tile.is_withdrawn or tile.cloud > @max_cloud { return false }
+  @from.day_number() <= tile.day() <= @to.day_number()
+}
+
+fn tightest_days(terms: Terms, squares: [List<Candidate>]) -> Window? {
+  claim (result is none) == every candidates in squares { not is_available(terms, candidates) }
+  claim if result is some(days) { days_serve(days, terms, squares) }
+  claim if result is some(days) {
+    every rival: Window {
+      if days_serve(rival, terms, squares) { is_no_worse(days, rival) }
+    }
+  }
+
+  tightest(squares.map(candidates => usable_days(terms, candidates)))
+}
+
+fn usable_days(terms: Terms, candidates: [Candidate]) -> List<Tick> {
+  claim (result.size > 0) == is_available(terms, candidates)
+  claim every days: Window {
+    (any day in result { days.first <= day <= days.last })
+      == any tile in candidates { is_acceptable(terms, tile) and is_on(days, tile) }
+  }
+
+  candidates.filter_map(tile => if terms.accept(tile) { tile.day() } else { none })
+}
+
+fn tightest_span(terms: Terms, squares: [List<Candidate>], days: Window) -> Window {
+  proved require days_serve(days, terms, squares)
+  proved require any candidates in squares { is_available(terms, candidates) }
+  claim span_serves(result, days, terms, squares)
+  claim every rival: Window {
+    if span_serves(rival, days, terms, squares) { is_no_worse(result, rival) }
+  }
+
+  span = tightest(squares.map(candidates => usable_instants(terms, candidates, days)))
+  prove span is not none  // so the panic can't happen
+  span else panic("the dates were chosen for their tiles")
+}
+
+fn usable_instants(terms: Terms, candidates: [Candidate], days: Window) -> List<Tick> {
+  claim (result.size > 0)
+    == any tile in candidates { is_acceptable(terms, tile) and is_on(days, tile) }
+  claim every span: Window {
+    (any instant in result { span.first <= instant <= span.last }) == any tile in candidates {
+      is_acceptable(terms, tile) and is_on(days, tile) and is_during(span, tile)
+    }
+  }
+
+  candidates.filter_map(tile => {
+    if terms.accept(tile) and days.has(tile.day()) { tile.instant() } else { none }
+  })
+}
+
+spec fn fits(tile: Candidate, terms: Terms, windows: Windows) -> Bool {
+  is_acceptable(terms, tile) and is_on(windows.days, tile) and is_during(windows.span, tile)
+}
+
+// Of tiles that were taken at one instant, the last to be uploaded has the greatest id.
+fn newest(terms: Terms, candidates: [Candidate], windows: Windows) -> Candidate? {
+  claim match result {
+    some(tile) => candidates.has(tile) and fits(tile, terms, windows)
+    none => every tile in candidates { not fits(tile, terms, windows) }
+  }
+
+  claim if result is some(tile) {
+    every other in candidates {
+      if fits(other, terms, windows) { other.taken_at <= tile.taken_at }
+    }
+  }
+
+  fitting = candidates.filter(tile => {
+    terms.accept(tile) and windows.days.has(tile.day()) and windows.span.has(tile.instant())
+  })
+
+  fitting.max_by(tile => (tile.taken_at, tile.id[..]))
+}
