@@ -9,10 +9,17 @@ import server/auth
 import server/config
 import server/http
 import server/members
+import server/private_rows
 import server/saved_state
+import ./access
 import ./accounts
+import ./manifests
 import ./state { admin_role, database }
 import ./tiles
+
+// A saved manifest can only be read for its customer. That takes this claim and those in
+// access.stet.
+claim never uses private_rows.read_as except [access.viewer_for, access.writer_for]
 
 // The archive is the company's own, so only the disk limits what its stations may upload.
 const store_options = saved_state.Options {
@@ -25,6 +32,7 @@ const store_options = saved_state.Options {
 fn add_routes(edit router: http.Router<Text>) {
   accounts.add_routes(edit router)
   tiles.add_routes(edit router)
+  manifests.add_routes(edit router)
   router.health("/healthz", () => true)
 }
 

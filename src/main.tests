@@ -159,12 +159,86 @@ test "staff page through a square's tiles, newest first" with scenarios {
   })
 }
 
+// It overlaps the squares 0,0 and 1,0 and 2,0.
+const strip = "[[0.5,0.2],[2.5,0.2],[2.5,0.8],[0.5,0.8]]"
+
+fn order(client: TestClient, outline: Str = strip, from: Str = "02", to: Str = "20") -> Reply {
+  dates = `"from":"2027-02-` + from + `","to":"2027-02-` + to + `"`
+  client.post("/manifests", `{"outline":` + outline + "," + dates + `,"max_cloud":10}`)
+}
+
+fn tile_ids(manifest: Reply) -> List<Text> {
+  List.filled_by(manifest.int_at("tiles.size"), i => manifest.text_at("tiles.{i}.id"))
+}
+
+test "a manifest has the tightest clear tiles, and names the squares that have none"
+    with scenarios {
+  with_server(() => {
+    (station, ann) = (member("station", "station"), member("ann", "customer"))
+    west = ["03T14:00", "10T14:00", "19T14:00"].map(when => add_tile(station, 0, 0, when))
+    middle = ["05T14:00", "12T14:00"].map(when => add_tile(station, 1, 0, when, "10"))
+    _ = add_tile(station, 1, 0, "19T14:00", "10.01")
+    for when in ["01T23:59", "21T00:00"] { _ = add_tile(station, 2, 0, when) }
+
+    made = order(ann)
+    expect made.status() == 201 and tile_ids(made) == [west[1], middle[1]]
+    expect made.json_at("window") == `{"from":"2027-02-10","to":"2027-02-12"}`
+    expect made.json_at("unavailable") == `[{"x":2,"y":0}]`
+    expect ann.get(made.text_at("tiles.1.url")).body == "picture of 1,0 at 12T14:00"
+
+    // A better tile changes new manifests only.
+    better = add_tile(station, 1, 0, "19T14:01")
+    expect tile_ids(order(ann)) == [west[2], better]
+    expect ann.get("/manifests/{made.text_at("id")}").body == made.body
+
+    nothing = order(ann, from: "06", to: "06")
+    expect nothing.json_at("window") == "null" and nothing.int_at("unavailable.size") == 3
+  })
+}
+
+test "a withdrawn tile is flagged in every manifest that used it, and isn't used again"
+    with scenarios {
+  with_server(() => {
+    (station, quinn) = (member("station", "station"), member("quinn", "quality"))
+    (ann, bo) = (member("ann", "customer"), member("bo", "customer"))
+    (older, bad) = (add_tile(station, 0, 0, "03T14:00"), add_tile(station, 0, 0, "09T14:00"))
+    good = add_tile(station, 1, 0, "09T14:00")
+    keyed = ann.with_header("idempotency-key", "k")
+    (anns, bos) = (order(keyed).text_at("id"), order(bo).text_at("id"))
+    expect withdraw(quinn, bad).status() == 200
+
+    repeat = order(keyed)
+    expect repeat.text_at("id") == anns
+    for shown in [ann.get("/manifests/{anns}"), bo.get("/manifests/{bos}"), repeat] {
+      expect tile_ids(shown) == [bad, good] and shown.int_at("withdrawn_count") == 1
+      expect shown.text_at("tiles.0.withdrawn.reason") == "blurred"
+      expect shown.json_at("tiles.1.withdrawn") == "null"
+    }
+
+    expect tile_ids(order(ann)) == [older, good]
+  })
+}
+
+test "a bad order is refused, and only a customer's own manifests are shown" with scenarios {
+  with_server(() => {
+    (ann, station) = (member("ann", "customer"), member("station", "station"))
+    expect order(ann, from: "09", to: "08").text_at("error") == "bad_dates"
+    expect order(ann, "[[0,0],[1,1]]").text_at("error") == "too_few_corners"
+    expect order(ann, "[[0,0],[2,2],[2,0],[0,2]]").text_at("error") == "meets_itself"
+    expect order(ann, "[[0,0],[900,0],[0,900]]").text_at("error") == "too_many_squares"
+    expect order(ann, "[[0,0],[1000001,0],[0,1]]").status() == 400
+    expect order(station).status() == 403 and order(sign_up("stranger")).status() == 403
+    expect member("bo", "customer").get("/manifests/{order(ann).text_at("id")}").status() == 404
+  })
+}
+
 // The next two tests find each route by themselves, and copy the requests that are sent here.
 fn set_up_customer(name: Str) -> Customer {
   (owner, spare) = (member(name, "customer"), log_in(name))
   station = member("{name}-station", "station")
   tile = send_tile(station, 0, 0, "03T14:00", "0", codec.hex(name)).text_at("id")
   _ = owner.get("/tiles/{tile}/image")
+  _ = order(owner)
   quality = member("{name}-quality", "quality")
   _ = withdraw(quality, send_tile(station, 0, 0, "04T14:00", "0", codec.hex(name)).text_at("id"))
   _ = quality.get("/tiles?x=0&y=0")

@@ -1,9 +1,13 @@
 // The stored data, and the rules that every change to it has to follow.
 import json { Json }
+import time { Date }
 import server/attachments
+import server/private_rows { Private }
 import server/saved_state { Tx }
 import server/store
-import ./labels { Label }
+import ./labels { Label, Square }
+import ./outline { Corner }
+import ./picker { Terms }
 
 // The library's role for an admin. It's apart from a `Role`, which an admin hands out.
 pub const admin_role = 1
@@ -25,10 +29,26 @@ pub TileIndexes is store.Indexes<Text, Tile> {
 pub type Reason = Text where not it.is_blank() and it.size <= 500, "must be 1 to 500 bytes of text"
 pub data Withdrawal { at: Moment, by: Text, reason: Reason }
 
+pub data Dates { from: Date, to: Date }
+pub Dates is Json
+
+// An order and its answer. `tiles` has their ids, and there's no window if it's empty.
+pub data Manifest {
+  outline: List<Corner>,
+  terms: Terms,
+  window: Dates?,
+  tiles: List<Text>,
+  unavailable: List<Square>,
+}
+
+pub data Saved { created_at: Moment, manifest: Manifest }
+
 pub type State {
   pub roles: store.Table<Text, Role> = store.Table(),  // by member id
   pub tiles: store.Table<Text, Tile, store.InMemory, TileIndexes> = store.Table(),
   pub withdrawals: store.Table<Text, Withdrawal> = store.Table(),  // by tile id
+  // The key is the customer and the manifest's id.
+  pub manifests: store.Table<(Text, Text), Private<Saved>> = store.Table(),
 }
 
 pub State is store.Tables
@@ -45,12 +65,17 @@ pub fn State.find_copy(self, label: Label, sha256: Str) -> Text? {
   none
 }
 
+pub fn State.withdrawn_count(self, manifest: Manifest) -> Size {
+  manifest.tiles.count(id => @withdrawals.has(id))
+}
+
 // Deletes what belongs to a member who has left. The library calls it as that member. A station's
 // tiles stay, since manifests use them.
 pub fn State.remove_member(edit self, edit tx: Tx, _member_id: Str) {
   // A new table won't compile until it's listed here.
-  State { roles: _, tiles: _, withdrawals: _ } = self
+  State { roles: _, tiles: _, withdrawals: _, manifests: _ } = self
   @roles.remove(tx.user_id)
+  _ = @manifests.remove_range(:under(tx.user_id))
 }
 
 pub State is saved_state.Stored {
@@ -60,7 +85,7 @@ pub State is saved_state.Stored {
   // This runs after every change, whichever route made it. If a rule is broken, nothing is saved.
   fn rules(before: State, after: State, edit tx: Tx) {
     // A new table won't compile until it's listed here.
-    State { roles, tiles, withdrawals } = after
+    State { roles, tiles, withdrawals, manifests } = after
     own_role = before.roles.get(tx.user_id)
 
     given_by_admin = roles.all_changes(before.roles, (member, _, role) => {
@@ -80,5 +105,16 @@ pub State is saved_state.Stored {
     })
 
     tx.guard_rule("only quality staff withdraw a tile, and that's final", withdrawn_by_quality)
+
+    is_own_and_fixed = manifests.all_changes(before.manifests, ((owner, _), earlier, later) => {
+      owner == tx.user_id
+        and if later is some(row) {
+          earlier is none and row.owner == owner and own_role == :customer
+        } else {
+          true
+        }
+    })
+
+    tx.guard_rule("a manifest is its customer's, and never changes", is_own_and_fixed)
   }
 }

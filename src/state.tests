@@ -1,8 +1,6 @@
 // These tests break each rule in `State.rules` on purpose. The routes never do, so nothing else
 // would notice if a rule were weakened or removed.
 
-import ./labels { Square }
-
 fn tile(image: Str) -> Tile {
   label = Label { square: Square { x: 0, y: 0 }, taken_at: Moment.epoch(), cloud: 0 }
   Tile { label, image: attachments.fake_file(image), station: "station" }
@@ -10,6 +8,13 @@ fn tile(image: Str) -> Tile {
 
 fn withdraw(edit state: State, id: Str, reason: Reason = "blurred") {
   state.withdrawals.put(id, Withdrawal { at: Moment.epoch(), by: "quality", reason })
+}
+
+fn manifest(owner: Str, tiles: [Text] = ["good"]) -> Private<Saved> {
+  date = time.date(Moment.epoch())
+  terms = Terms { from: date, to: date, max_cloud: 0 }
+  contents = Manifest { outline: [], terms, window: none, tiles, unavailable: [] }
+  Private(owner, Saved { created_at: Moment.epoch(), manifest: contents })
 }
 
 fn sample_state() -> State {
@@ -21,6 +26,7 @@ fn sample_state() -> State {
   state.tiles.put("good", tile("good"))
   state.tiles.put("bad", tile("bad"))
   withdraw(edit state, "bad")
+  state.manifests.put(("ann", "first"), manifest("ann"))
   state
 }
 
@@ -57,4 +63,27 @@ test "only quality staff withdraw a tile, and that's final" {
   expect not is_allowed("quality", state => withdraw(edit state, "unknown"))
   expect not is_allowed("quality", state => withdraw(edit state, "bad", "another reason"))
   expect not is_allowed("quality", state => state.withdrawals.remove("bad"))
+}
+
+test "a manifest is its customer's, and never changes" {
+  expect is_allowed("ann", state => state.manifests.put(("ann", "new"), manifest("ann")))
+  expect is_allowed("ann", state => state.manifests.remove(("ann", "first")))
+  expect not is_allowed("ann", state => state.manifests.put(("ann", "first"), manifest("ann", [
+    "bad",
+  ])))
+  expect not is_allowed("ann", state => state.manifests.put(("ann", "new"), manifest("bo")))
+  expect not is_allowed("bo", state => state.manifests.put(("ann", "new"), manifest("ann")))
+  expect not is_allowed("bo", state => state.manifests.remove(("ann", "first")))
+  expect not is_allowed(
+    "station",
+    state => state.manifests.put(("station", "new"), manifest("station")),
+  )
+}
+
+test "a member who leaves takes only their own role and manifests" {
+  var state = sample_state(), tx = saved_state.fake_tx("ann", Moment.epoch())
+  state.manifests.put(("bo", "first"), manifest("bo"))
+  state.remove_member(edit tx, "ann")
+  expect state.manifests.all().keys() == [("bo", "first")]
+  expect not state.roles.has("ann") and state.roles.size() == 3
 }

@@ -27,12 +27,12 @@ pub fn add_routes(edit router: http.Router<Text>) {
 // It leaves out who withdrew the tile, since customers see it.
 pub data WithdrawalView is Json { at: Moment, reason: Text }
 
-pub fn withdrawal_view(state: State, tile_id: Str) -> WithdrawalView? {
+fn withdrawal_view(state: State, tile_id: Str) -> WithdrawalView? {
   withdrawal = try state.withdrawals.get(tile_id)
   WithdrawalView { at: withdrawal.at, reason: withdrawal.reason }
 }
 
-data TileView {
+pub data TileView {
   id: Text,
   x: Int,
   y: Int,
@@ -44,9 +44,9 @@ data TileView {
   withdrawn: WithdrawalView?,
 }
 
-TileView is Json { writes_null = true }
+pub TileView is Json { writes_null = true }
 
-fn view(state: State, id: Str) -> TileView? {
+pub fn view(state: State, id: Str) -> TileView? {
   Tile { label, image, .. } = try state.tiles.get(id)
   TileView {
     id,

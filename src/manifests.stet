@@ -1,0 +1,95 @@
+// The routes for a customer's manifests.
+import error
+import json { Json }
+import time { Date }
+import server/http { Request, Response, SignedIn }
+import server/private_rows { Private }
+import server/verbs { Verbs }
+import ./access
+import ./assembly
+import ./labels { CloudCover, Square }
+import ./outline { Corner }
+import ./picker { Terms }
+import ./state { database, Dates, Manifest, Saved, State }
+import ./tiles { TileView }
+
+pub fn add_routes(edit router: http.Router<Text>) {
+  router.write("POST /manifests", create)
+  router.read("GET /manifests/:id", show)
+}
+
+data ManifestView {
+  id: Text,
+  created_at: Moment,
+  outline: List<Corner>,
+  from: Date,
+  to: Date,
+  max_cloud: CloudCover,
+  window: Dates?,
+  tiles: List<TileView>,
+  unavailable: List<Square>,
+  withdrawn_count: Int,
+}
+
+ManifestView is Json { writes_null = true }
+
+// The flags aren't saved with a manifest. They're looked up each time, so none can be missed.
+fn view(state: State, id: Str, saved: Saved) -> ManifestView {
+  // It shows the manifest's own tiles, and flags just those that are withdrawn.
+  claim result.tiles.size == saved.manifest.tiles.size
+  claim every i, tile in result.tiles {
+    tile.id == saved.manifest.tiles[i]
+      and (tile.withdrawn is not none) == (state.withdrawals.row(tile.id) is not none)
+  }
+
+  Manifest { terms, window, unavailable, .. } = saved.manifest
+  ManifestView {
+    id,
+    created_at: saved.created_at,
+    outline: saved.manifest.outline,
+    from: terms.from,
+    to: terms.to,
+    max_cloud: terms.max_cloud,
+    window,
+    tiles: saved.manifest.tiles.map(
+      tile => tiles.view(state, tile) else panic("tiles are never removed")
+    ),
+    unavailable,
+    withdrawn_count: state.withdrawn_count(saved.manifest),
+  }
+}
+
+fn show(caller: SignedIn<Text>, request: Request, id: Str) -> ManifestView {
+  database.read(request, state => {
+    viewer = access.viewer_for(state, caller, :order)
+    view(state, id, access.manifest(state, viewer, id))
+  })
+}
+
+data Order is Json { outline: List<Corner>, from: Date, to: Date, max_cloud: CloudCover }
+
+fn create(caller: SignedIn<Text>, request: Request, order: Order) -> Response {
+  error.check(order.from <= order.to, "`from` is after `to`.", code: "bad_dates")
+  terms = Terms { from: order.from, to: order.to, max_cloud: order.max_cloud }
+
+  // The long work is done in a read, so that uploads don't wait for it.
+  draft = database.read(request, state => {
+    _ = access.viewer_for(state, caller, :order)
+    assembly.assemble(state, order.outline, terms)
+  })
+
+  // A repeat under an idempotency key gets this response again, so it holds only the id. The reply
+  // is made from the current flags.
+  receipt = database.write(request, caller, (state, tx) => {
+    viewer = access.writer_for(state, tx, :order)
+    (id, manifest) = (tx.new_id(), assembly.without_withdrawn(state, draft))
+    state.manifests.insert(
+      viewer.key(id),
+      Private(tx.user_id, Saved { created_at: tx.now, manifest }),
+    )
+    http.text(201, id)
+  })
+
+  id = receipt.bytes()?.utf8() else panic("the receipt is an id")
+  http.json_of(201, show(caller, request, id))
+}
