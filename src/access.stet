@@ -46,6 +46,8 @@ fn permitted_role(state: State, member: Str, action: Action) -> Role {
   role
 }
 
+pub fn Viewer.customer(self) -> Str { @reader.owner }
+
 // The key of one of the viewer's manifests.
 pub fn Viewer.key(self, id: Str) -> (Text, Text) { (@reader.owner, id) }
 

@@ -232,6 +232,32 @@ test "a bad order is refused, and only a customer's own manifests are shown" wit
   })
 }
 
+test "a customer lists their manifests with their flags, and deletes one" with scenarios {
+  with_server(() => {
+    (station, quinn) = (member("station", "station"), member("quinn", "quality"))
+    (ann, bo) = (member("ann", "customer"), member("bo", "customer"))
+    bad = add_tile(station, 0, 0, "09T14:00")
+    flagged = order(ann).text_at("id")
+    _ = withdraw(quinn, bad)
+    newer = order(ann).text_at("id")
+
+    first = ann.get("/manifests?limit=1")
+    expect first.text_at("manifests.0.id") == newer
+    expect first.int_at("manifests.0.withdrawn_count") == 0
+    second = ann.get("/manifests?limit=1&cursor={first.text_at("next")}")
+    expect second.text_at("manifests.0.id") == flagged
+    expect second.int_at("manifests.0.withdrawn_count") == 1
+    expect second.int_at("manifests.0.tile_count") == 1
+    expect second.int_at("manifests.0.unavailable_count") == 2
+
+    expect bo.get("/manifests").int_at("manifests.size") == 0
+    expect bo.delete("/manifests/{flagged}").status() == 404
+    expect ann.delete("/manifests/{flagged}").status() == 204
+    expect ann.get("/manifests/{flagged}").status() == 404
+    expect ann.get("/manifests").int_at("manifests.size") == 1
+  })
+}
+
 // The next two tests find each route by themselves, and copy the requests that are sent here.
 fn set_up_customer(name: Str) -> Customer {
   (owner, spare) = (member(name, "customer"), log_in(name))

@@ -11,11 +11,13 @@ import ./labels { CloudCover, Square }
 import ./outline { Corner }
 import ./picker { Terms }
 import ./state { database, Dates, Manifest, Saved, State }
-import ./tiles { TileView }
+import ./tiles { PageSize, TileView }
 
 pub fn add_routes(edit router: http.Router<Text>) {
   router.write("POST /manifests", create)
+  router.read("GET /manifests", list)
   router.read("GET /manifests/:id", show)
+  router.write("DELETE /manifests/:id", delete)
 }
 
 data ManifestView {
@@ -92,4 +94,48 @@ fn create(caller: SignedIn<Text>, request: Request, order: Order) -> Response {
 
   id = receipt.bytes()?.utf8() else panic("the receipt is an id")
   http.json_of(201, show(caller, request, id))
+}
+
+data Summary {
+  id: Text,
+  created_at: Moment,
+  window: Dates?,
+  tile_count: Int,
+  unavailable_count: Int,
+  withdrawn_count: Int,
+}
+
+data Wanted is http.Query { cursor: Text = "", limit: PageSize = 50 }
+data ManifestPage { manifests: List<Summary>, next: Text? }
+Summary is Json { writes_null = true }
+ManifestPage is Json { writes_null = true }
+
+// Lists the caller's manifests, newest first.
+fn list(caller: SignedIn<Text>, request: Request, wanted: Wanted) -> ManifestPage {
+  database.read(request, state => {
+    viewer = access.viewer_for(state, caller, :order)
+    rows = state.manifests.all().under(viewer.customer()).reversed()
+    page = rows.page(wanted.cursor, wanted.limit, ((_, id), stored) => {
+      Saved { created_at, manifest } = try access.read_manifest(viewer, stored)
+      Summary {
+        id,
+        created_at,
+        window: manifest.window,
+        tile_count: manifest.tiles.size,
+        unavailable_count: manifest.unavailable.size,
+        withdrawn_count: state.withdrawn_count(manifest),
+      }
+    })
+
+    ManifestPage { manifests: page.items, next: page.next }
+  })
+}
+
+fn delete(caller: SignedIn<Text>, request: Request, id: Str) -> Response {
+  database.write(request, caller, (state, tx) => {
+    viewer = access.writer_for(state, tx, :order)
+    if not state.manifests.has(viewer.key(id)) { fail error.not_found() }
+    state.manifests.remove(viewer.key(id))
+    http.empty(204)
+  })
 }

@@ -43,12 +43,26 @@ pub data Manifest {
 
 pub data Saved { created_at: Moment, manifest: Manifest }
 
+// A customer's quota. A manifest's size is its number of squares and corners.
+const max_manifests = 10_000
+const max_total_size = 1_000_000
+
+pub data ManifestIndexes { size: store.Index<Text> }
+
+pub ManifestIndexes is store.Indexes<(Text, Text), Private<Saved>> {
+  fn add_keys(edit self, key: (Text, Text), stored: Private<Saved>) {
+    manifest = stored.read_for_index(@size).manifest
+    @size.add_amount(key.0, manifest.tiles.size + manifest.unavailable.size + manifest.outline.size)
+  }
+}
+
 pub type State {
   pub roles: store.Table<Text, Role> = store.Table(),  // by member id
   pub tiles: store.Table<Text, Tile, store.InMemory, TileIndexes> = store.Table(),
   pub withdrawals: store.Table<Text, Withdrawal> = store.Table(),  // by tile id
   // The key is the customer and the manifest's id.
-  pub manifests: store.Table<(Text, Text), Private<Saved>> = store.Table(),
+  pub manifests: store.Table<(Text, Text), Private<Saved>, store.InMemory, ManifestIndexes> =
+    store.Table(),
 }
 
 pub State is store.Tables
@@ -116,5 +130,18 @@ pub State is saved_state.Stored {
     })
 
     tx.guard_rule("a manifest is its customer's, and never changes", is_own_and_fixed)
+
+    // A request may break this rule. It has a message, so that gets 409.
+    within_quota = manifests.all_changes(before.manifests, ((owner, _), _, later) => {
+      later is none
+        or (manifests.count_under(owner) <= max_manifests
+          and manifests.sum_by(it => it.size, owner) <= max_total_size)
+    })
+
+    tx.guard_rule(
+      "a customer's manifests fit their quota",
+      within_quota,
+      message: "Your manifests have filled your quota, so delete some first.",
+    )
   }
 }

@@ -87,3 +87,15 @@ test "a member who leaves takes only their own role and manifests" {
   expect state.manifests.all().keys() == [("bo", "first")]
   expect not state.roles.has("ann") and state.roles.size() == 3
 }
+
+fn add_manifests(edit state: State, owner: Str, count: Int, tiles_in_each: Int) {
+  row = manifest(owner, List.filled(tiles_in_each, "good"))
+  for i in 0..count { state.manifests.insert((owner, "{i}"), row) }
+}
+
+test "a customer's manifests fit their quota" {
+  set_time_limit(120s)
+  expect is_allowed("bo", state => add_manifests(edit state, "bo", 10_000, 100))
+  expect not is_allowed("bo", state => add_manifests(edit state, "bo", 10_001, 1))
+  expect not is_allowed("ann", state => add_manifests(edit state, "ann", 100, 10_000))
+}

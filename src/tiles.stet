@@ -119,7 +119,7 @@ fn download(caller: SignedIn<Text>, edit out: http.Stream, request: Request, id:
   attachments.send(request, folder, tile.image, "application/octet-stream", "{id}.tile", edit out)
 }
 
-type PageSize = Int where 1 <= it <= 200
+pub type PageSize = Int where 1 <= it <= 200
 data Wanted is http.Query { x: GridIndex, y: GridIndex, cursor: Text = "", limit: PageSize = 50 }
 data TilePage { tiles: List<TileView>, next: Text? }
 TilePage is Json { writes_null = true }
