@@ -3,6 +3,7 @@
 import codec
 import json
 import sha256
+import tasks
 import server/access_test { Customer }
 import server/request_search
 import server/scenarios { Reply, TestClient, anonymous, as_user, kill, start }
@@ -255,6 +256,65 @@ test "a customer lists their manifests with their flags, and deletes one" with s
     expect ann.delete("/manifests/{flagged}").status() == 204
     expect ann.get("/manifests/{flagged}").status() == 404
     expect ann.get("/manifests").int_at("manifests.size") == 1
+  })
+}
+
+// With `only: []` there are no faults, and just the order of the server's tasks changes.
+test "an order that races a withdrawal either avoids the tile or flags it" with scenarios {
+  with_server(() => {
+    (station, quinn) = (member("station", "station"), member("quinn", "quality"))
+    customers = [member("ann", "customer"), member("bo", "customer")]
+    (older, bad) = (add_tile(station, 0, 0, "03T14:00"), add_tile(station, 0, 0, "09T14:00"))
+    replies = simulate(only: [], () => {
+      tasks.map_index(3, i => if i < 2 { order(customers[i]) } else { withdraw(quinn, bad) })
+    })
+
+    for i, customer in customers {
+      shown = customer.get("/manifests/{replies[i].text_at("id")}")
+      is_flagged = shown.int_at("withdrawn_count") == 1
+      expect tile_ids(shown) == [if is_flagged { bad } else { older }]
+    }
+  })
+}
+
+test "when two stations send the same tile at once, one copy is kept" with scenarios {
+  with_server(() => {
+    stations = [member("north", "station"), member("south", "station")]
+    replies = simulate(only: [], () => {
+      tasks.map_index(2, i => send_tile(stations[i], 0, 0, "03T14:00", "0", "picture"))
+    })
+
+    expect replies.map(it => it.status()).sorted() == [200, 201]
+    expect stations[0].get("/tiles?x=0&y=0").int_at("tiles.size") == 1
+    expect stations[0].get(replies[1].text_at("url")).body == "picture"
+  })
+}
+
+// This runs many times, each with a different crash, power loss or disk fault.
+test "whatever fails, what was acknowledged is kept, and a retry doesn't repeat it" with scenarios {
+  set_time_limit(5m)
+  with_server(() => {
+    (station, quinn) = (member("station", "station"), member("quinn", "quality"))
+    ann = member("ann", "customer").with_header("idempotency-key", "k")
+    bad = add_tile(station, 0, 0, "03T14:00")
+    [upload, made, withdrawal] = simulate(() => [
+      send_tile(station, 1, 0, "03T14:00", "0", "picture"),
+      order(ann),
+      withdraw(quinn, bad),
+    ])
+
+    // The server is running again now. A call that was cut off has no status.
+    if upload.end is :status(201) { expect ann.get(upload.text_at("url")).body == "picture" }
+    if made.end is :status(201) {
+      expect tile_ids(ann.get("/manifests/{made.text_at("id")}")) == tile_ids(made)
+    }
+
+    if withdrawal.end is :status(200) { expect ann.get("/tiles/{bad}/image").status() == 410 }
+
+    retry = send_tile(station, 1, 0, "03T14:00", "0", "picture")
+    expect ann.get(retry.text_at("url")).body == "picture"
+    expect station.get("/tiles?x=1&y=0").int_at("tiles.size") == 1
+    expect order(ann).status() == 201 and ann.get("/manifests").int_at("manifests.size") == 1
   })
 }
 

@@ -1,0 +1,42 @@
+import json
+import server/attachments
+import ./labels { Label }
+import ./state { Tile, Withdrawal }
+
+fn add_tile(edit state: State, id: Str, x: Int, y: Int, when: Str) {
+  taken_at = time.parse(when) else panic("that's a time")
+  label = Label { square: Square { x, y }, taken_at, cloud: 0 }
+  state.tiles.insert(id, Tile { label, image: attachments.fake_file(id), station: "station" })
+}
+
+// Orders the squares -1,0 and 0,0.
+fn order(state: State, from: Str, to: Str) -> Manifest {
+  dates = [from, to].map(it => Date.parse(it) else panic("that's a date"))
+  corners = json.decode<List<Corner>>("[[-1,0],[1,0],[1,1],[-1,1]]")
+  assemble(state, corners, Terms { from: dates[0], to: dates[1], max_cloud: 0 })
+}
+
+test "an order finds its own squares' tiles, to the very ends of its dates" {
+  var state = State {}
+  add_tile(edit state, "first", -1, 0, "1969-12-31T00:00:00Z")
+  add_tile(edit state, "last", 0, 0, "1970-01-01T23:59:59.999999Z")
+  add_tile(edit state, "neighbor", 0, -1, "1970-01-01T12:00:00Z")
+
+  both = order(state, "1969-12-31", "1970-01-01")
+  expect both.tiles == ["first", "last"]
+  expect json.encode(both.window) == `{"from":"1969-12-31","to":"1970-01-01"}`
+  expect order(state, "0000-01-01", "9999-12-31").tiles == ["first", "last"]
+  expect order(state, "0000-01-01", "1969-12-30").tiles == []
+  expect order(state, "1970-01-02", "9999-12-31").tiles == []
+}
+
+test "a tile that's withdrawn while an order is being assembled isn't used" {
+  var state = State {}
+  add_tile(edit state, "older", 0, 0, "2027-02-01T14:00:00Z")
+  add_tile(edit state, "newer", 0, 0, "2027-02-02T14:00:00Z")
+  draft = order(state, "2027-02-01", "2027-02-28")
+  expect draft.tiles == ["newer"] and without_withdrawn(state, draft) == draft
+
+  state.withdrawals.insert("newer", Withdrawal { at: Moment.epoch(), by: "quinn", reason: "haze" })
+  expect without_withdrawn(state, draft).tiles == ["older"]
+}
