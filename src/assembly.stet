@@ -1,7 +1,7 @@
 // Turns an order into a manifest, from the tiles that are in the archive now.
 import error
 import time { Date }
-import ./labels { Square }
+import ./labels { Label, Square }
 import ./outline { BadOutline, Corner }
 import ./picker { Candidate, Terms }
 import ./state { Dates, Manifest, State }
@@ -10,7 +10,33 @@ import ./state { Dates, Manifest, State }
 // memory.
 const max_candidates = 1_000_000
 
+spec fn is_in_dates(label: Label, terms: Terms) -> Bool {
+  terms.from.start_of_day() <= label.taken_at < terms.to.start_of_day() + 24h
+}
+
+spec fn is_usable(state: State, id: Text, terms: Terms) -> Bool {
+  state.tiles.row(id) is some(tile)
+    and state.withdrawals.row(id) is none
+    and tile.label.cloud <= terms.max_cloud
+    and is_in_dates(tile.label, terms)
+}
+
 pub fn assemble(state: State, corners: [Corner], terms: Terms) -> Manifest {
+  // A customer is never given a tile that's withdrawn, too cloudy or from other dates.
+  claim if succeeds {
+    every id in result.tiles { is_usable(state, id, terms) }
+  }
+
+  // Nor are they told that a square is unavailable when the archive has a tile for it. The
+  // prover doesn't know the order of an index's keys, so it can't see that a range misses nothing.
+  tested claim if succeeds {
+    every id: Text {
+      if state.tiles.row(id) is some(tile) and is_usable(state, id, terms) {
+        not result.unavailable.has(tile.label.square)
+      }
+    }
+  }
+
   squares = outline.squares_under(corners) catch BadOutline(why) { fail refusal(why) }
   choice = picker.choose(terms, candidates_for(state, squares, terms))
   (tiles, unavailable) = sort_out(squares, choice.tiles)
@@ -24,6 +50,10 @@ pub fn assemble(state: State, corners: [Corner], terms: Terms) -> Manifest {
 
 // Returns the draft, or assembles its order again if one of its tiles has since been withdrawn.
 pub fn without_withdrawn(state: State, draft: Manifest) -> Manifest {
+  claim if succeeds {
+    every id in result.tiles { state.withdrawals.row(id) is none }
+  }
+
   if state.withdrawn_count(draft) == 0 {
     draft
   } else {
@@ -43,26 +73,51 @@ fn refusal(why: BadOutline) -> error.Error {
   }
 }
 
+// Each candidate is a tile, just as the archive has it.
+spec fn are_genuine(candidates: [Candidate], state: State) -> Bool {
+  every candidate in candidates {
+    state.tiles.row(candidate.id) is some(tile)
+      and candidate.taken_at == tile.label.taken_at
+      and candidate.cloud == tile.label.cloud
+      and candidate.is_withdrawn == (state.withdrawals.row(candidate.id) is not none)
+  }
+}
+
 fn candidates_for(state: State, squares: [Square], terms: Terms) -> List<List<Candidate>> {
-  (start, end) = (terms.from.start_of_day(), terms.to.start_of_day() + 24h)
-  var found = List<List<Candidate>>(), total = 0
-  for Square { x, y } in squares {
-    var candidates = List<Candidate>()
-    for row in state.tiles.all_by(it => it.place).from((x, y, start)).before((x, y, end)) {
-      total += 1
-      if total > max_candidates {
-        fail error.new(422, "The field has too many tiles in those dates.", code: "too_many_tiles")
-      }
-
-      (id, label) = (row.key(), row.value().label)
-      is_withdrawn = state.withdrawals.has(id)
-      candidates.push(Candidate { id, taken_at: label.taken_at, cloud: label.cloud, is_withdrawn })
-    }
-
-    found.push(candidates)
+  claim if succeeds {
+    result.size == squares.size and every i in 0..squares.size { are_genuine(result[i], state) }
   }
 
-  found
+  total = squares.sum(square => {
+    (start, end) = key_range(square, terms)
+    state.tiles.all_by(it => it.place).from(start).before(end).count()
+  })
+
+  if total > max_candidates {
+    fail error.new(422, "The field has too many tiles in those dates.", code: "too_many_tiles")
+  }
+
+  squares.map(square => candidates_in(state, square, terms))
+}
+
+fn key_range(square: Square, terms: Terms) -> ((Int, Int, Moment), (Int, Int, Moment)) {
+  (
+    (square.x, square.y, terms.from.start_of_day()),
+    (square.x, square.y, terms.to.start_of_day() + 24h),
+  )
+}
+
+fn candidates_in(state: State, square: Square, terms: Terms) -> List<Candidate> {
+  claim are_genuine(result, state)
+
+  (start, end) = key_range(square, terms)
+  rows = state.tiles.all_by(it => it.place).from(start).before(end).to_list()
+  rows.map(((id, tile)) => Candidate {
+    id,
+    taken_at: tile.label.taken_at,
+    cloud: tile.label.cloud,
+    is_withdrawn: state.withdrawals.has(id),
+  })
 }
 
 // Returns the ids of the tiles that were chosen, and the squares that got none.
@@ -71,6 +126,14 @@ fn sort_out(squares: [Square], chosen: [Candidate?]) -> (List<Text>, List<Square
   claim result.0.size + result.1.size == squares.size
   claim every i in 0..squares.size {
     if chosen[i] is some(tile) { result.0.has(tile.id) } else { result.1.has(squares[i]) }
+  }
+
+  claim every id in result.0 {
+    any i in 0..squares.size { chosen[i] is some(tile) and tile.id == id }
+  }
+
+  claim every square in result.1 {
+    any i in 0..squares.size { chosen[i] is none and squares[i] == square }
   }
 
   var tiles = List<Text>(), unavailable = List<Square>()

@@ -1,12 +1,16 @@
 import json
+import random
 import server/attachments
-import ./labels { Label }
 import ./state { Tile, Withdrawal }
 
 fn add_tile(edit state: State, id: Str, x: Int, y: Int, when: Str) {
   taken_at = time.parse(when) else panic("that's a time")
   label = Label { square: Square { x, y }, taken_at, cloud: 0 }
   state.tiles.insert(id, Tile { label, image: attachments.fake_file(id), station: "station" })
+}
+
+fn withdraw(edit state: State, id: Str) {
+  state.withdrawals.insert(id, Withdrawal { at: Moment.epoch(), by: "quinn", reason: "haze" })
 }
 
 // Orders the squares -1,0 and 0,0.
@@ -37,6 +41,26 @@ test "a tile that's withdrawn while an order is being assembled isn't used" {
   draft = order(state, "2027-02-01", "2027-02-28")
   expect draft.tiles == ["newer"] and without_withdrawn(state, draft) == draft
 
-  state.withdrawals.insert("newer", Withdrawal { at: Moment.epoch(), by: "quinn", reason: "haze" })
+  withdraw(edit state, "newer")
   expect without_withdrawn(state, draft).tiles == ["older"]
+}
+
+test "the index finds the same tiles as a scan of the whole archive" (seed: u32) {
+  var rng = random.new(seed), state = State {}, scanned: List<List<Candidate>> = [[], []]
+  for number in 0..rng.below(60) {
+    (id, x, y) = ("tile {number}", rng.below(4) - 2, rng.below(3) - 1)
+    when =
+      "2027-02-0{1 + rng.below(7)}T{["00:00:00", "12:00:00", "23:59:59.999999"][rng.below(3)]}Z"
+    add_tile(edit state, id, x, y, when)
+    is_withdrawn = rng.below(4) == 0
+    if is_withdrawn { withdraw(edit state, id) }
+    if y == 0 and -1 <= x <= 0 {
+      taken_at = time.parse(when) else panic("that's a time")
+      scanned[x + 1].push(Candidate { id, taken_at, cloud: 0, is_withdrawn })
+    }
+  }
+
+  manifest = order(state, "2027-02-03", "2027-02-05")
+  expect manifest.tiles == picker.choose(manifest.terms, scanned).tiles.filter_map(it => it?.id)
+  expect manifest.tiles.size + manifest.unavailable.size == 2
 }

@@ -106,19 +106,24 @@ pub State is saved_state.Stored {
       tx.role >= admin_role or (member == tx.user_id and role is none)
     })
 
-    tx.guard_rule("only an admin gives roles", given_by_admin)
+    kept_given_by_admin = tx.keeps_rule("only an admin gives roles", given_by_admin)
+    proved require kept_given_by_admin
 
     added_by_station = tiles.all_changes(before.tiles, (_, earlier, _) => {
       earlier is none and own_role == :station
     })
 
-    tx.guard_rule("only a station adds a tile, and it never changes", added_by_station)
+    kept_added_by_station =
+      tx.keeps_rule("only a station adds a tile, and it never changes", added_by_station)
+    proved require kept_added_by_station
 
     withdrawn_by_quality = withdrawals.all_changes(before.withdrawals, (tile, earlier, _) => {
       earlier is none and own_role == :quality and tiles.has(tile)
     })
 
-    tx.guard_rule("only quality staff withdraw a tile, and that's final", withdrawn_by_quality)
+    kept_withdrawn_by_quality =
+      tx.keeps_rule("only quality staff withdraw a tile, and that's final", withdrawn_by_quality)
+    proved require kept_withdrawn_by_quality
 
     is_own_and_fixed = manifests.all_changes(before.manifests, ((owner, _), earlier, later) => {
       owner == tx.user_id
@@ -129,7 +134,9 @@ pub State is saved_state.Stored {
         }
     })
 
-    tx.guard_rule("a manifest is its customer's, and never changes", is_own_and_fixed)
+    kept_is_own_and_fixed =
+      tx.keeps_rule("a manifest is its customer's, and never changes", is_own_and_fixed)
+    proved require kept_is_own_and_fixed
 
     // A request may break this rule. It has a message, so that gets 409.
     within_quota = manifests.all_changes(before.manifests, ((owner, _), _, later) => {
