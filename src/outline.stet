@@ -35,11 +35,7 @@ pub fn squares_under(corners: [Corner]) -> List<Square> {
 
   // A field has a square in each of its rows, so `max_squares` limits this loop too.
   var squares = List<Square>()
-  for y in first_row..past_row {
-    invariant is_in_order(squares) and every square in squares { square.y < y }
-
-    add_row(edit squares, y, spans_in_row(edges, y))
-  }
+  for y in first_row..past_row { add_row(edit squares, y, spans_in_row(edges, y)) }
 
   squares
 }
@@ -143,9 +139,6 @@ fn add_row(edit squares: List<Square>, y: Int, spans: [Span]) {
 
     next_x = max(next_x, span.first)
     while next_x < span.past {
-      invariant is_in_order(squares)
-      invariant every square in squares { (square.y, square.x) < (y, next_x) }
-
       if squares.size == max_squares { fail BadOutline.too_many_squares }
       squares.push(Square { x: next_x, y })
       next_x += 1

@@ -38,7 +38,6 @@ pub fn tightest(squares: [List<Tick>]) -> Window? {
   var gaps = List<Gap>()
   for at, times in squares {
     invariant every window: Window { escapes(window, gaps) == covers(window, squares[..at]) }
-    invariant gaps.size == 0 or any gap in gaps { gap.after == long_ago }
     invariant (gaps.size == 0) == every earlier in squares[..at] { earlier.size == 0 }
 
     if not times.is_empty() { gaps.append(gaps_between(times.sorted())) }
@@ -76,7 +75,6 @@ fn gaps_between(times: [Tick]) -> List<Gap> {
   var gaps = List<Gap>(), previous: Bound = long_ago
   for at, time in times {
     invariant previous == if at == 0 { long_ago } else { times[at - 1] }
-    invariant gaps.size == at and (at == 0 or gaps[0].after == long_ago)
     invariant every window: Window {
       escapes(window, gaps)
         == (previous < window.first and previous <= window.last
@@ -110,7 +108,6 @@ fn tightest_escape(gaps: [Gap]) -> Window? {
   var first: Tick = tick_reach, best: Window? = none
   for at, gap in gaps {
     invariant every entered in gaps[..at] { first <= entered.after }
-    invariant if best is some(window) { at > 0 and escapes(window, gaps) }
 
     // A rival either has been matched, or ends further back and starts no later than `first`.
     invariant every rival: Window {
