@@ -220,6 +220,14 @@ test "a withdrawn tile is flagged in every manifest that used it, and isn't used
   })
 }
 
+test "the longest outline may be written with indentation" with scenarios {
+  with_server(() => {
+    corners = List.filled_by(999, i => "{" ".repeat(100)}[0.{i.zero_pad(3)},0.{5 + i % 2}]")
+    made = order(member("ann", "customer"), "[{corners.join(",\n")},[0.5,0]]")
+    expect made.json_at("unavailable") == `[{"x":0,"y":0}]`
+  })
+}
+
 test "a bad order is refused, and only a customer's own manifests are shown" with scenarios {
   with_server(() => {
     (ann, station) = (member("ann", "customer"), member("station", "station"))

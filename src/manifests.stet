@@ -14,7 +14,8 @@ import ./state { database, Dates, Manifest, Saved, State }
 import ./tiles { PageSize, TileView }
 
 pub fn add_routes(edit router: http.Router<Text>) {
-  router.write("POST /manifests", create)
+  // This leaves room for the longest outline, even if it's written with indentation.
+  router.with(http.Options { max_body: 256 << 10 }, group => group.write("POST /manifests", create))
   router.read("GET /manifests", list)
   router.read("GET /manifests/:id", show)
   router.write("DELETE /manifests/:id", delete)
