@@ -18,8 +18,12 @@ import ./state { admin_role, database }
 import ./tiles
 
 // A saved manifest can only be read for its customer. That takes this claim and those in
-// access.stet.
-claim never uses private_rows.read_as except [access.viewer_for, access.writer_for]
+// access.stet. The rules read it too, but only to refuse a change.
+claim never uses private_rows.read_as except [
+  access.viewer_for,
+  access.writer_for,
+  state.State.rules,
+]
 
 // The archive is the company's own, so only the disk limits what its stations may upload.
 const store_options = saved_state.Options {

@@ -138,6 +138,17 @@ pub State is saved_state.Stored {
       tx.keeps_rule("a manifest is its customer's, and never changes", is_own_and_fixed)
     proved require kept_is_own_and_fixed
 
+    starts_unflagged = manifests.all_changes(before.manifests, (_, _, later) => {
+      if later is some(row) and row.read(private_rows.read_as(row.owner)) is some(saved) {
+        saved.manifest.tiles.all(id => not withdrawals.has(id))
+      } else {
+        true
+      }
+    })
+
+    kept_starts_unflagged = tx.keeps_rule("a new manifest has no withdrawn tile", starts_unflagged)
+    proved require kept_starts_unflagged
+
     // A request may break this rule. It has a message, so that gets 409.
     within_quota = manifests.all_changes(before.manifests, ((owner, _), _, later) => {
       later is none
