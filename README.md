@@ -1,3 +1,94 @@
 # Clear Sky Tile Picker
 An HTTP service that stores satellite tiles, and assembles a customer's field from clear ones that
-were taken close together in time.
+were taken as close together in time as possible. Ground stations upload tiles, customers order
+manifests, and quality staff withdraw bad tiles. NOTES.md has the rules and the open questions.
+
+## Running it
+```sh
+stet build
+ADMIN_NAME=boss ADMIN_PASSWORD='a long password' tmp/main
+```
+It listens on `HOST` and `PORT` (127.0.0.1:8080), and keeps its data in `DATA` (data/). In another
+shell:
+```sh
+api=http://127.0.0.1:8080
+field() { grep -o "\"$1\":\"[^\"]*" | head -1 | cut -d'"' -f4; }
+enter() { curl -s $api/$1 -d "name=$2&password=a+long+password" | field token; }
+as() { token=$1; shift; curl -s -H "Authorization: Bearer $token" "$@"; }
+
+# Anyone can join, and the admin gives them a role.
+boss=$(enter login boss) ann=$(enter join ann) cordoba=$(enter join cordoba) quinn=$(enter join quinn)
+as $boss -X PUT $api/members/ann/role --json '{"role":"customer"}'
+as $boss -X PUT $api/members/cordoba/role --json '{"role":"station"}'
+as $boss -X PUT $api/members/quinn/role --json '{"role":"quality"}'
+
+tile=$(as $cordoba "$api/tiles?x=0&y=0&taken_at=2026-11-03T14:00:00Z&cloud=2.5" \
+  --data-binary 'any bytes' | field id)
+manifest=$(as $ann $api/manifests --json '{"outline":[[0.2,0.2],[1.6,0.3],[0.4,0.9]],
+  "from":"2026-11-01","to":"2026-11-30","max_cloud":10}' | field id)
+as $ann $api/tiles/$tile/image
+as $quinn $api/tiles/$tile/withdrawal --json '{"reason":"striped"}'
+as $ann $api/manifests/$manifest
+```
+The last call shows the manifest, with its one tile now flagged:
+```json
+{"id":"…","created_at":"…","outline":[…],"from":"2026-11-01","to":"2026-11-30","max_cloud":10.00,
+ "window":{"from":"2026-11-03","to":"2026-11-03"},
+ "tiles":[{"id":"…","x":0,"y":0,"taken_at":"2026-11-03T14:00:00.000Z","cloud":2.50,"bytes":9,
+   "sha256":"…","url":"/tiles/…/image","withdrawn":{"at":"…","reason":"striped"}}],
+ "unavailable":[{"x":1,"y":0}],"withdrawn_count":1}
+```
+
+## The API
+| Route | Who | What it does |
+|-|-|-|
+| `POST /join`, `POST /login` | anyone | Takes `name` and `password`, and returns a `token` that lasts 30 days |
+| `GET /me`, `POST /logout`, `DELETE /me` | a member | Shows their role, logs out, or deletes the account. That needs `password` ten minutes after a login |
+| `PUT /members/:name/role` | an admin | Sets `role` to `customer`, `station`, `quality` or null |
+| `POST /tiles?x&y&taken_at&cloud` | a station | Stores the body as a tile, with 201. The same label and bytes again get 200 and the first tile |
+| `GET /tiles?x&y` | a station, quality staff | Lists a square's tiles, newest first |
+| `GET /tiles/:id`, `GET /tiles/:id/image` | any role | Shows a tile, or downloads it. A withdrawn tile's image gets 410, except for quality staff |
+| `POST /tiles/:id/withdrawal` | quality staff | Withdraws a tile for good, with a `reason` that customers see |
+| `POST /manifests` | a customer | Makes a manifest from `outline`, `from`, `to` and `max_cloud` |
+| `GET /manifests` | a customer | Lists theirs, newest first, each with its `withdrawn_count` |
+| `GET /manifests/:id`, `DELETE /manifests/:id` | its customer | Shows it with the current flags, or deletes it |
+| `GET /healthz` | anyone | Says that the server is up |
+
+A list takes `limit` (up to 200) and `cursor`, which is the last page's `next`. An error is
+`{"error":"code","message":"…"}`. An order that's repeated with the same `idempotency-key` header
+gets the same manifest.
+
+- **The grid.** Square x,y reaches from (x, y) to (x + 1, y + 1), and the grid reaches 1,000,000 each
+  way. An outline is one ring of `[x, y]` corners with up to 6 decimal places, which mustn't cross
+  or touch itself. It overlaps a square if they share some area.
+- **Dates and clouds.** Dates are in UTC, cloud cover is a percentage with up to 2 places, and an
+  order's limits are inclusive. A `taken_at` more than 5 minutes ahead is refused.
+- **The choice.** The window is the fewest dates that cover every square that can be covered. Within
+  it, the tiles span the shortest time. Ties go to the newest, and then to the last upload. If no
+  square can be covered, `window` is null.
+- **Sizes.** An image may have 256 MiB. An order may have 1,000 corners, 10,000 squares, and
+  1,000,000 tiles in those squares and dates, which takes a second or two. A customer may keep 10,000
+  manifests, with 1,000,000 squares and corners in all. Images are on disk, but each million tiles
+  take about 600 MB of memory.
+
+## What's proved, and what's tested
+Proved, for every order that gets an answer:
+- No square is listed twice. That they're just the squares that the outline overlaps is only tested,
+  by examples and against a model that clips the outline to each square.
+- A new manifest has no tile that's withdrawn, too cloudy or outside the order's dates.
+- Of the tiles that were found for a square, it gets exactly one, or is unavailable because none is
+  acceptable. No narrower window of dates serves the same squares, and none as narrow is newer. The
+  same holds for the span of time within those dates. Finding a square's tiles in the archive is
+  only tested.
+- A manifest is shown with its own tiles, and just the withdrawn ones are flagged. The counts of
+  them are only tested.
+
+Proved of every route, trusting the library's sign-in and store, and also checked at each change:
+- Only an admin gives a role, only a station adds a tile, and only quality staff withdraw one.
+- A tile, a withdrawal or a manifest never changes, and only its customer can delete a manifest.
+
+It's also proved that a saved manifest can be read only for its customer.
+
+The quota is checked at each change. The rest is only tested: which roles may read tiles, how
+requests and replies are read and written, races, and that crashes and disk faults lose nothing that
+was acknowledged. test/run.stet runs the largest image, field and outline through the built server.
