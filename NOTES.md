@@ -31,3 +31,5 @@
 - A member who is no longer a customer can't reach their manifests until they're one again.
   Deleting an account deletes its manifests.
 - An order that's repeated under an idempotency key gets 404 if its manifest has been deleted.
+- If a chosen tile is withdrawn while its order is being assembled, the order is assembled again.
+  That has about a second, so one of the very largest orders may get 422, and can be sent again.

@@ -75,16 +75,17 @@ gets the same manifest.
 Proved, for every order that gets an answer:
 - No square is listed twice. That they're just the squares that the outline overlaps is only tested,
   by examples and against a model that clips the outline to each square.
-- A new manifest has no tile that's withdrawn, too cloudy or outside the order's dates.
+- No tile is chosen that's withdrawn, too cloudy or outside the order's dates.
 - Of the tiles that were found for a square, it gets exactly one, or is unavailable because none is
   acceptable. No narrower window of dates serves the same squares, and none as narrow is newer. The
-  same holds for the span of time within those dates. Finding a square's tiles in the archive is
-  only tested.
+  same holds for the span of time within those dates. Finding a square's tiles in the archive, and
+  copying the window into the manifest, are only tested.
 - A manifest is shown with its own tiles, and just the withdrawn ones are flagged. The counts of
   them are only tested.
 
 Proved of every route, trusting the library's sign-in and store, and also checked at each change:
 - Only an admin gives a role, only a station adds a tile, and only quality staff withdraw one.
+- A new manifest has no withdrawn tile, even if the order raced a withdrawal.
 - A tile, a withdrawal or a manifest never changes, and only its customer can delete a manifest.
 
 It's also proved that a saved manifest can be read only for its customer.

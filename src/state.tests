@@ -68,9 +68,7 @@ test "only quality staff withdraw a tile, and that's final" {
 test "a manifest is its customer's, and never changes" {
   expect is_allowed("ann", state => state.manifests.put(("ann", "new"), manifest("ann")))
   expect is_allowed("ann", state => state.manifests.remove(("ann", "first")))
-  expect not is_allowed("ann", state => state.manifests.put(("ann", "first"), manifest("ann", [
-    "bad",
-  ])))
+  expect not is_allowed("ann", state => state.manifests.put(("ann", "first"), manifest("ann", [])))
   expect not is_allowed("ann", state => state.manifests.put(("ann", "new"), manifest("bo")))
   expect not is_allowed("bo", state => state.manifests.put(("ann", "new"), manifest("ann")))
   expect not is_allowed("bo", state => state.manifests.remove(("ann", "first")))
@@ -78,6 +76,11 @@ test "a manifest is its customer's, and never changes" {
     "station",
     state => state.manifests.put(("station", "new"), manifest("station")),
   )
+}
+
+test "a new manifest has no withdrawn tile" {
+  flawed = manifest("ann", ["good", "bad"])
+  expect not is_allowed("ann", state => state.manifests.put(("ann", "new"), flawed))
 }
 
 test "a member who leaves takes only their own role and manifests" {
