@@ -6,7 +6,10 @@ import sha256
 import tasks
 import server/access_test { Customer }
 import server/request_search
-import server/scenarios { Reply, TestClient, anonymous, as_user, kill, start }
+import server/scenarios {
+  Reply, TestClient, anonymous, as_user, checkpoint, kill, move_clock, power_loss, start,
+  stored_rows, wait,
+}
 
 fn with_server(scenario: fn()) {
   scenarios.run(main, settings: ["ADMIN_NAME=boss", "ADMIN_PASSWORD=boss password"], scenario)
@@ -102,6 +105,17 @@ test "a tile with a bad label or no image is refused" with scenarios {
     expect send_tile(station, 0, 0, "03T14:00", "0", "").text_at("error") == "empty_tile"
     future = "/tiles?x=0&y=0&taken_at=2027-03-01T10:00:00Z&cloud=0"
     expect station.call_with_bytes("POST", future, "picture").text_at("error") == "future_tile"
+  })
+}
+
+test "a station's clock may be 5 minutes ahead, and no more" with scenarios {
+  with_server(() => {
+    station = member("station", "station")
+    for (lead, status) in [(5m + 1s, 400), (5m, 201)] {
+      taken_at = Moment.from_ms(checkpoint().at) + lead
+      path = "/tiles?x=0&y=0&taken_at={taken_at}&cloud=0"
+      expect station.call_with_bytes("POST", path, "picture").status() == status
+    }
   })
 }
 
@@ -264,6 +278,84 @@ test "a customer lists their manifests with their flags, and deletes one" with s
     expect ann.delete("/manifests/{flagged}").status() == 204
     expect ann.get("/manifests/{flagged}").status() == 404
     expect ann.get("/manifests").int_at("manifests.size") == 1
+  })
+}
+
+test "of tiles taken at one instant the last upload wins, whatever the server's clock does"
+    with scenarios {
+  with_server(() => {
+    stations = [member("north", "station"), member("south", "station")]
+    ann = member("ann", "customer")
+    for round in 0..12 {
+      if round % 2 == 1 { move_clock(-1h) }
+      if round % 3 == 2 {
+        if round < 6 { kill() } else { power_loss() }
+        start([])
+      }
+
+      // A cloudier tile wins too, so long as it's within the limit.
+      last = send_tile(stations[round % 2], 0, 0, "03T14:00", "{round % 5}", "take {round}")
+      expect last.status() == 201 and tile_ids(order(ann)) == [last.text_at("id")]
+    }
+  })
+}
+
+test "sending a tile again doesn't make it the last upload" with scenarios {
+  with_server(() => {
+    (station, ann) = (member("station", "station"), member("ann", "customer"))
+    sent = ["first", "second", "first"].map(it => send_tile(station, 0, 0, "03T14:00", "0", it))
+    expect tile_ids(order(ann)) == [sent[1].text_at("id")]
+  })
+}
+
+test "a repeated order gets 404 if its manifest has been deleted" with scenarios {
+  with_server(() => {
+    ann = member("ann", "customer")
+    keyed = ann.with_header("idempotency-key", "k")
+    id = order(keyed).text_at("id")
+    expect order(keyed, to: "21").text_at("error") == "key_reused"
+    expect ann.delete("/manifests/{id}").status() == 204
+    expect order(keyed).status() == 404
+    expect ann.get("/manifests").int_at("manifests.size") == 0
+  })
+}
+
+test "a former customer can't reach their manifests until they're a customer again" with scenarios {
+  with_server(() => {
+    (boss, ann) = (log_in("boss"), member("ann", "customer"))
+    keyed = ann.with_header("idempotency-key", "k")
+    made = order(keyed)
+    path = "/manifests/{made.text_at("id")}"
+    for role in [`null`, `"station"`, `"quality"`] {
+      expect boss.put("/members/ann/role", `{"role":` + role + "}").status() == 204
+      for refused in [ann.get(path), ann.get("/manifests"), ann.delete(path), order(keyed)] {
+        expect refused.status() == 403
+      }
+    }
+
+    expect give_role(boss, "ann", "customer").status() == 204
+    expect ann.get(path).body == made.body
+  })
+}
+
+test "a member who leaves takes their manifests, but not their tiles or withdrawals"
+    with scenarios {
+  with_server(() => {
+    (station, quinn) = (member("station", "station"), member("quinn", "quality"))
+    (ann, bo) = (member("ann", "customer"), member("bo", "customer"))
+    (good, bad) = (add_tile(station, 0, 0, "03T14:00"), add_tile(station, 1, 0, "03T14:00"))
+    (anns, bos) = (order(ann).text_at("id"), order(bo).text_at("id"))
+    expect withdraw(quinn, bad).status() == 200
+    shown = bo.get("/manifests/{bos}")
+    for client in [ann, station, quinn] { expect client.delete("/me").status() == 204 }
+
+    // This is long enough for the store to sweep up any files that it takes to be unused.
+    wait(48h)
+    start([])
+    expect stored_rows("manifests").size == 1 and bo.get("/manifests/{bos}").body == shown.body
+    expect bo.get("/tiles/{good}/image").body == "picture of 0,0 at 03T14:00"
+    expect sign_up("quinn").get("/me").json_at("role") == "null"
+    expect member("ann", "customer").get("/manifests/{anns}").status() == 404
   })
 }
 
