@@ -45,6 +45,19 @@ test "a tile that's withdrawn while an order is being assembled isn't used" {
   expect without_withdrawn(state, draft).tiles == ["older"]
 }
 
+test "an order's squares may have 1,000,000 tiles in its dates, and no more" {
+  set_time_limit(5m)
+  var state = State {}
+  for i in 0..1_000_000 {
+    add_tile(edit state, "{i}", i % 2 - 1, 0, "2027-02-03T14:00:00Z")
+  }
+
+  add_tile(edit state, "neighbor", 1, 0, "2027-02-03T14:00:00Z")
+  add_tile(edit state, "later", 0, 0, "2027-02-04T00:00:00Z")
+  expect order(state, "2027-02-03", "2027-02-03").tiles == ["999998", "999999"]
+  expect order(state, "2027-02-03", "2027-02-04") fails error.Error { status: 422, .. }
+}
+
 test "the index finds the same tiles as a scan of the whole archive" (seed: u32) {
   var rng = random.new(seed), state = State {}, scanned: List<List<Candidate>> = [[], []]
   for number in 0..rng.below(60) {

@@ -359,6 +359,22 @@ test "a member who leaves takes their manifests, but not their tiles or withdraw
   })
 }
 
+// A row of squares, which counts toward the quota along with its 4 corners.
+fn row_of(squares: Int) -> Text { "[[0,0],[{squares},0],[{squares},1],[0,1]]" }
+
+test "an order past the quota is refused, until a manifest is deleted" with scenarios {
+  set_time_limit(5m)
+  with_server(() => {
+    (ann, bo) = (member("ann", "customer"), member("bo", "customer"))
+    for _ in 0..99 { expect order(ann, row_of(9_996)).status() == 201 }
+    refused = order(ann, row_of(9_997))
+    expect refused.status() == 409 and refused.text_at("message").contains("delete some")
+    last = order(ann, row_of(9_996)).text_at("id")
+    expect order(ann).status() == 409 and order(bo).status() == 201
+    expect ann.delete("/manifests/{last}").status() == 204 and order(ann).status() == 201
+  })
+}
+
 // With `only: []` there are no faults, and just the order of the server's tasks changes.
 test "an order that races a withdrawal either avoids the tile or flags it" with scenarios {
   with_server(() => {

@@ -4,6 +4,7 @@ import exec
 import json { Json }
 import settings
 import sha256
+import streams
 import tasks
 import web
 
@@ -11,6 +12,7 @@ data Login is Json { name: Text, password: Text }
 data Joined is Json { token: Text }
 data Withdrawn is Json { reason: Text }
 data Tile is Json { id: Text, x: Int, y: Int, sha256: Text, withdrawn: Withdrawn? }
+data TilePage is Json { tiles: List<Tile> }
 data Square is Json { x: Int, y: Int }
 data Manifest is Json { id: Text, tiles: List<Tile>, unavailable: List<Square> }
 
@@ -74,6 +76,20 @@ fn try_largest_image(station: web.Client, customer: web.Client) {
   check(sent.body == image, "the image came back changed")
 }
 
+// Its size may be stated ahead, or only show as its chunks arrive.
+fn try_oversized_image(station: web.Client) {
+  image = List.filled(largest_image + 1, u8(7))
+  path: Url = "/tiles?x=501&y=500&taken_at=2026-02-10T14:00:00Z&cloud=0"
+  sizes: List<Int?> = [image.size, none]
+  for size in sizes {
+    call = web.Request { method: "POST" }
+    sent = station.upload(path, call, size, (edit at) => streams.next_from(image, edit at))
+    check(sent is :response(reply) and reply.status == 413, "an oversized image wasn't refused")
+  }
+
+  check(station.get_json<TilePage>("/tiles?x=501&y=500").tiles.is_empty(), "a part was kept")
+}
+
 // A comb with 1,000 corners, nearly all of whose edges run through each of 10,000 rows.
 fn try_hardest_outline(customer: web.Client) {
   var comb = List.filled_by(999, i => (F64(900_000 + i) / 1000.0, F64(1 + i % 2 * 9999)))
@@ -87,6 +103,7 @@ fn main() {
   (station, quality) = (member(boss, "station"), member(boss, "quality"))
   customer = member(boss, "customer")
   try_largest_image(station, customer)
+  try_oversized_image(station)
   try_hardest_outline(customer)
 
   ids = tasks.map_index(10_000, 32, i => upload(station, i % 100, i / 100, "picture {i}").id)
