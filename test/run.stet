@@ -2,71 +2,15 @@
 import codec
 import exec
 import json { Json }
-import settings
 import sha256
 import streams
 import tasks
 import web
+import ./api { check, Manifest, member, order, signed_in, start, Tile, upload }
 
-data Login is Json { name: Text, password: Text }
-data Joined is Json { token: Text }
-data Withdrawn is Json { reason: Text }
-data Tile is Json { id: Text, x: Int, y: Int, sha256: Text, withdrawn: Withdrawn? }
 data TilePage is Json { tiles: List<Tile> }
-data Square is Json { x: Int, y: Int }
-data Manifest is Json { id: Text, tiles: List<Tile>, unavailable: List<Square> }
 
-const password = "a long password"
 const largest_image = 256 << 20
-
-// Starts the server, and waits until it says that it's ready.
-fn start() -> exec.Child {
-  program = settings.program("PROGRAM") else panic("PROGRAM isn't set")
-  options = exec.Start {
-    output: :pipe,
-    overrides: exec.any_environment(),
-    settings: [
-      exec.EnvVar { name: "ADMIN_NAME", value: "boss" },
-      exec.EnvVar { name: "ADMIN_PASSWORD", value: "a long password" },
-    ],
-  }
-
-  :started(server) = exec.start(program, options) else panic("the server didn't start")
-  if Exec.stream(server, :output)?.next() is none { panic("the server didn't start") }
-  server
-}
-
-// `path` is /join or /login.
-fn signed_in(path: Url, name: Str) -> web.Client {
-  url = settings.url("URL") else panic("URL isn't set")
-  var api = web.Client { site: web.site(url), timeout: 120s }
-  token = api.post_json<Joined>(path, json.encode(Login { name, password })).token
-  api.auth = web.bearer_from_secret(copy token, url)
-  api
-}
-
-// The member's name is also their role.
-fn member(boss: web.Client, role: Str) -> web.Client {
-  api = signed_in("/join", role)
-  body = json.object().put("role", role).finish()
-  _ = boss.request("/members/{role}/role", web.Request { method: "PUT", body: :json(body) })
-  api
-}
-
-fn upload(station: web.Client, x: Int, y: Int, image: [u8]) -> Tile {
-  day = 10 + (x + y) % 3
-  path: Url = "/tiles?x={x}&y={y}&taken_at=2026-02-{day}T14:00:00Z&cloud=0"
-  station.post(path, :bytes("application/octet-stream", image)).parse_json<Tile>()
-}
-
-fn order(customer: web.Client, outline: [(F64, F64)]) -> Manifest {
-  terms = json.object().put("from", "2026-01-01").put("to", "2026-12-31").put("max_cloud", 0)
-  customer.post_json<Manifest>("/manifests", terms.put("outline", copy outline).finish())
-}
-
-fn check(holds: Bool, what: Literal) {
-  if not holds { panic(what) }
-}
 
 fn try_largest_image(station: web.Client, customer: web.Client) {
   image = List.filled_by(largest_image, i => u8(i % 251))

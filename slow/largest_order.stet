@@ -1,0 +1,31 @@
+// Orders 10,000 squares that have 1,000,000 tiles from the built server, and then one tile too
+// many. The uploads take minutes, so the gate doesn't run it. README.md says how to.
+import error
+import exec
+import tasks
+import /test/api { check, member, order, signed_in, start, upload }
+
+const field: List<(F64, F64)> = [(0.0, 0.0), (100.0, 0.0), (100.0, 100.0), (0.0, 100.0)]
+
+fn main() {
+  server = start()
+  boss = signed_in("/login", "boss")
+  (station, customer) = (member(boss, "station"), member(boss, "customer"))
+  var last_ids = List<Text>()
+  for pass in 0..100 {
+    last_ids = tasks.map_index(10_000, 64, i => upload(station, i % 100, i / 100, "{pass}").id)
+  }
+
+  for _ in 0..3 {
+    began = Clock.monotonic()
+    check(order(customer, field).tiles.map(it => it.id) == last_ids, "a tile is wrong")
+    Console.print("The largest order took {Clock.monotonic() - began}.")
+  }
+
+  _ = upload(station, 0, 0, "one too many")
+  _ = order(customer, field) catch error.Error { code: "too_many_tiles", .. } {
+    return check(exec.stop(server, :term, 60s) is :exited(0), "the server didn't stop cleanly")
+  }
+
+  panic("an order with too many tiles was accepted")
+}
