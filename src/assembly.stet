@@ -4,7 +4,7 @@ import time { Date }
 import ./labels { Label, Square }
 import ./outline { BadOutline, Corner }
 import ./picker { Candidate, Terms }
-import ./state { Dates, Manifest, State }
+import ./state { Dates, Manifest, Place, place_of, State }
 
 // The most tiles that an order's squares may have in its dates, which keeps it within a request's
 // memory.
@@ -27,9 +27,8 @@ pub fn assemble(state: State, corners: [Corner], terms: Terms) -> Manifest {
     every id in result.tiles { is_usable(state, id, terms) }
   }
 
-  // Nor are they told that a square is unavailable when the archive has a tile for it. The
-  // prover doesn't know the order of an index's keys, so it can't see that a range misses nothing.
-  tested claim if succeeds {
+  // Nor are they told that a square is unavailable when the archive has a tile for it.
+  claim if succeeds {
     every id: Text {
       if state.tiles.row(id) is some(tile) and is_usable(state, id, terms) {
         not result.unavailable.has(tile.label.square)
@@ -73,19 +72,34 @@ fn refusal(why: BadOutline) -> error.Error {
   }
 }
 
-// Each candidate is a tile, just as the archive has it.
-spec fn are_genuine(candidates: [Candidate], state: State) -> Bool {
+// Each candidate is a tile of this square, just as the archive has it.
+spec fn are_genuine(candidates: [Candidate], state: State, square: Square) -> Bool {
   every candidate in candidates {
     state.tiles.row(candidate.id) is some(tile)
+      and tile.label.square == square
       and candidate.taken_at == tile.label.taken_at
       and candidate.cloud == tile.label.cloud
       and candidate.is_withdrawn == (state.withdrawals.row(candidate.id) is not none)
   }
 }
 
+// None of the square's tiles from the order's dates is left out.
+spec fn are_complete(candidates: [Candidate], state: State, square: Square, terms: Terms) -> Bool {
+  every id: Text {
+    if state.tiles.row(id) is some(tile)
+        and tile.label.square == square
+        and is_in_dates(tile.label, terms) {
+      any candidate in candidates { candidate.id == id }
+    }
+  }
+}
+
 fn candidates_for(state: State, squares: [Square], terms: Terms) -> List<List<Candidate>> {
   claim if succeeds {
-    result.size == squares.size and every i in 0..squares.size { are_genuine(result[i], state) }
+    result.size == squares.size and every i in 0..squares.size {
+      are_genuine(result[i], state, squares[i])
+        and are_complete(result[i], state, squares[i], terms)
+    }
   }
 
   total = squares.sum(square => {
@@ -100,15 +114,13 @@ fn candidates_for(state: State, squares: [Square], terms: Terms) -> List<List<Ca
   squares.map(square => candidates_in(state, square, terms))
 }
 
-fn key_range(square: Square, terms: Terms) -> ((Int, Int, Moment), (Int, Int, Moment)) {
-  (
-    (square.x, square.y, terms.from.start_of_day()),
-    (square.x, square.y, terms.to.start_of_day() + 24h),
-  )
+fn key_range(square: Square, terms: Terms) -> (Place, Place) {
+  (place_of(square, terms.from.start_of_day()), place_of(square, terms.to.start_of_day() + 24h))
 }
 
 fn candidates_in(state: State, square: Square, terms: Terms) -> List<Candidate> {
-  claim are_genuine(result, state)
+  claim are_genuine(result, state, square)
+  claim are_complete(result, state, square, terms)
 
   (start, end) = key_range(square, terms)
   rows = state.tiles.all_by(it => it.place).from(start).before(end).to_list()

@@ -9,6 +9,9 @@ pub type GridIndex = Int where -grid_reach <= it < grid_reach
 pub data Square { x: GridIndex, y: GridIndex }
 pub Square is Json
 
+// No two squares have the same number.
+pub fn Square.number(self) -> Int { @x * 2 * grid_reach + @y }
+
 pub type Percent = Decimal(2)
 pub type CloudCover = Percent where 0 <= it <= 100
 

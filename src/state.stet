@@ -17,12 +17,17 @@ pub Role is Json
 
 pub data Tile { label: Label, image: attachments.File, station: Text }
 
-// The key is x, y and the time when the tile was taken.
-pub data TileIndexes { place: store.Index<(Int, Int, Moment)> }
+// A square, and a time when a tile of it was taken. It's a pair of numbers because a proof can
+// follow a range of those, but not of triples.
+pub type Place = (Int, Int)
+
+pub fn place_of(square: Square, taken_at: Moment) -> Place { (square.number(), taken_at.micros()) }
+
+pub data TileIndexes { place: store.Index<Place> }
 
 pub TileIndexes is store.Indexes<Text, Tile> {
   fn add_keys(edit self, _id: Text, tile: Tile) {
-    @place.add((tile.label.square.x, tile.label.square.y, tile.label.taken_at))
+    @place.add(place_of(tile.label.square, tile.label.taken_at))
   }
 }
 
@@ -71,7 +76,7 @@ pub const database = saved_state.Database<State>.new()
 
 // Returns the id of the tile that has this label and image, as when two stations heard one pass.
 pub fn State.find_copy(self, label: Label, sha256: Str) -> Text? {
-  for row in @tiles.all_with_key(it => it.place, (label.square.x, label.square.y, label.taken_at)) {
+  for row in @tiles.all_with_key(it => it.place, place_of(label.square, label.taken_at)) {
     tile = row.value()
     if tile.label == label and tile.image.sha256 == sha256 { return row.key() }
   }

@@ -128,7 +128,8 @@ TilePage is Json { writes_null = true }
 fn list(caller: SignedIn<Text>, request: Request, wanted: Wanted) -> TilePage {
   database.read(request, state => {
     _ = access.viewer_for(state, caller, :browse)
-    rows = state.tiles.all_by(it => it.place).under((wanted.x, wanted.y)).reversed()
+    square = Square { x: wanted.x, y: wanted.y }
+    rows = state.tiles.all_by(it => it.place).under(square.number()).reversed()
     page = rows.page(wanted.cursor, wanted.limit, (id, _) => view(state, id))
     TilePage { tiles: page.items, next: page.next }
   })
