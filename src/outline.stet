@@ -1,6 +1,8 @@
 // Finds the grid squares that share some area with a field. All of the arithmetic is exact, so
 // rounding can neither lose a sliver of a square nor add a square that's only grazed.
-import ./labels { grid_reach, Square }
+import ./labels { grid_reach, GridIndex, Square }
+
+part overlap, overlap_lemmas
 
 pub const max_corners = 1_000
 pub const max_squares = 10_000
@@ -27,15 +29,34 @@ pub fn squares_under(corners: [Corner]) -> List<Square> {
   // No square is listed twice.
   claim if succeeds { is_in_order(result) }
 
+  // They're all the squares that the field overlaps, and no others.
+  claim if succeeds {
+    every square: Square { result.has(square) == overlaps(corners, square) }
+  }
+
   edges = edges_of(corners)
   if meets_itself(edges) { fail BadOutline.meets_itself }
-  heights = edges.map(edge => Int(edge.start.y))
-  first_row = (heights.min() else panic("there are edges")).floor_div(side)
-  past_row = (heights.max() else panic("there are edges")).ceil_div(side)
+  heights = corners.map(corner => corner.1.units)
+  first_row = (heights.min() else panic("there are corners")).floor_div(side)
+  past_row = (heights.max() else panic("there are corners")).ceil_div(side)
+
+  prove every square: Square {
+    is_under(edges, square.x, square.y) == overlaps(corners, square)
+      and (first_row <= square.y < past_row or not overlaps(corners, square))
+  } by {
+    repeats_are_harmless(ring(corners), square.x, square.y)
+    stays_within_rows(corners, square, first_row, past_row)
+  }
 
   // A field has a square in each of its rows, so `max_squares` limits this loop too.
   var squares = List<Square>()
-  for y in first_row..past_row { add_row(edit squares, y, spans_in_row(edges, y)) }
+  for y in first_row..past_row {
+    invariant every square: Square {
+      squares.has(square) == (square.y < y and is_under(edges, square.x, square.y))
+    }
+
+    add_row(edit squares, y, spans_in_row(edges, y))
+  }
 
   squares
 }
@@ -47,12 +68,21 @@ spec fn is_in_order(squares: [Square]) -> Bool {
 }
 
 fn edges_of(corners: [Corner]) -> List<Edge> {
-  var points = corners.map(((x, y)) => Point { x: x.units, y: y.units })
-  points.dedup()
-  if points.first() == points.last() { _ = points.pop() }
-  if points.size < 3 { fail BadOutline.too_few_corners }
-  if points.size > max_corners { fail BadOutline.too_many_corners }
-  List.filled_by(points.size, i => Edge { start: points[i], end: points[(i + 1) % points.size] })
+  claim if succeeds {
+    result == ring(corners).filter(edge => edge.start != edge.end)
+  }
+
+  points = corners.map(((x, y)) => Point { x: x.units, y: y.units })
+  all = List.filled_by(points.size, i => Edge {
+    start: points[i],
+    end: points[(i + 1) % points.size],
+  })
+
+  prove all == ring(corners)
+  edges = all.filter(edge => edge.start != edge.end)
+  if edges.size < 3 { fail BadOutline.too_few_corners }
+  if edges.size > max_corners { fail BadOutline.too_many_corners }
+  edges
 }
 
 // An outline that crosses, touches or retraces itself has no clear inside.
@@ -95,6 +125,12 @@ fn Edge.meets(self, other: Edge) -> Bool {
 
 // Returns the column in which a sloping edge is at height y. It's empty on a grid line.
 fn Edge.column_at(self, y: Int) -> Span {
+  proved require @start.y != @end.y
+  claim every x: GridIndex {
+    (result.first <= x) == (lead(self, (x + 1) * side, y) < 0)
+      and (x < result.past) == (lead(self, x * side, y) > 0)
+  }
+
   rise = i128(@end.y - @start.y)
   scaled_x = i128(@start.x) * rise + i128(@end.x - @start.x) * i128(y - @start.y)
   (top, bottom) = if rise > 0 { (scaled_x, rise * side) } else { (-scaled_x, -rise * side) }
@@ -102,43 +138,151 @@ fn Edge.column_at(self, y: Int) -> Span {
   Span { first: Int(column), past: Int(if column * bottom == top { column } else { column + 1 }) }
 }
 
+// Returns the columns in which the edge passes through a square of row y, if it enters that row.
+fn Edge.span_in_row(self, y: Int) -> Span? {
+  proved require @start != @end
+  claim every x: GridIndex {
+    (result is some(span) and span.first <= x < span.past) == passes_through(self, x, y)
+  }
+
+  (floor, ceiling) = (y * side, (y + 1) * side)
+  (low, high) = (min(@start.y, @end.y), max(@start.y, @end.y))
+  if high <= floor or low >= ceiling { return none }
+  if low == high {
+    (left, right) = (min(@start.x, @end.x), max(@start.x, @end.x))
+    prove every x: GridIndex {
+      passes_through(self, x, y) == (left < (x + 1) * side and right > x * side)
+    } by {
+      passes_level(self, x, y)
+    }
+
+    return Span { first: left.floor_div(side), past: right.ceil_div(side) }
+  }
+
+  prove every x: GridIndex {
+    passes_through(self, x, y) == reaches_column(self, x, max(low, floor), min(high, ceiling))
+  } by {
+    passes_between_ends(self, x, y)
+  }
+
+  (enters, leaves) = (@column_at(max(low, floor)), @column_at(min(high, ceiling)))
+  Span { first: min(enters.first, leaves.first), past: max(enters.past, leaves.past) }
+}
+
+// Returns the column in which the edge crosses the middle line of row y, if it does.
+fn Edge.crossing_in_row(self, y: Int) -> Int? {
+  claim every x: GridIndex {
+    passes_through(self, x, y)
+      or (result is some(column) and column <= x) == passes_left_of(self, x, y)
+  }
+
+  middle = y * side + side / 2
+  if (@start.y > middle) == (@end.y > middle) { return none }
+  column = @column_at(middle).first
+  prove every x: GridIndex {
+    passes_through(self, x, y) or (column <= x) == passes_left_of(self, x, y)
+  } by {
+    crosses_outside(self, x, y)
+  }
+
+  column
+}
+
+spec fn has_column(spans: [Span], x: Int) -> Bool {
+  any span in spans { span.first <= x < span.past }
+}
+
+spec fn is_by_first(spans: [Span]) -> Bool {
+  every j in 0..spans.size {
+    every i in 0..j { spans[i].first <= spans[j].first }
+  }
+}
+
 // A square shares area with the field if an edge passes through its inside. Any other square is
 // wholly in or wholly out, and is in if the edges cross the row's middle line an odd number of
 // times to its left. The spans are in order of their first columns, and may overlap.
 fn spans_in_row(edges: [Edge], y: Int) -> List<Span> {
-  (floor, middle, ceiling) = (y * side, y * side + side / 2, (y + 1) * side)
+  proved require every edge in edges { edge.start != edge.end }
+  claim is_by_first(result)
+  claim every x: GridIndex { has_column(result, x) == is_under(edges, x, y) }
+
   var spans = List<Span>(), crossings = List<Int>()
-  for edge in edges {
-    (low, high) = (min(edge.start.y, edge.end.y), max(edge.start.y, edge.end.y))
-    if high <= floor or low >= ceiling { continue }
-    if low == high {
-      (left, right) = (min(edge.start.x, edge.end.x), max(edge.start.x, edge.end.x))
-      spans.push(Span { first: left.floor_div(side), past: right.ceil_div(side) })
-      continue
+  for at, edge in edges {
+    invariant every x: GridIndex {
+      has_column(spans, x) == any done in edges[..at] { passes_through(done, x, y) }
     }
 
-    (enters, leaves) = (edge.column_at(max(low, floor)), edge.column_at(min(high, ceiling)))
-    spans.push(Span { first: min(enters.first, leaves.first), past: max(enters.past, leaves.past) })
-    if low <= middle < high { crossings.push(edge.column_at(middle).first) }
+    invariant every x: GridIndex {
+      has_column(spans, x)
+        or crossings.count(it => it <= x) == edges[..at].count(it => passes_left_of(it, x, y))
+    }
+
+    if edge.span_in_row(y) is some(span) { spans.push(span) }
+    if edge.crossing_in_row(y) is some(column) { crossings.push(column) }
   }
 
   crossings.sort()
-  for pair in crossings.chunks(2) { spans.push(Span { first: pair[0], past: pair[1] }) }
+  spans.append(spans_between(crossings))
   spans.sort_by_int(span => span.first)
+  spans
+}
+
+// Pairs up the crossings, which are in order. A ring has an even number of them.
+fn spans_between(crossings: [Int]) -> List<Span> {
+  require crossings.size % 2 == 0
+  proved require every j in 0..crossings.size {
+    every i in 0..j { crossings[i] <= crossings[j] }
+  }
+
+  claim every x: GridIndex {
+    has_column(result, x) == (crossings.count(it => it <= x) % 2 == 1)
+  }
+
+  var spans = List<Span>()
+  for i in 0..crossings.size / 2 {
+    invariant every x: GridIndex {
+      has_column(spans, x) == (crossings[..2 * i].count(it => it <= x) % 2 == 1)
+    }
+
+    spans.push(Span { first: crossings[2 * i], past: crossings[2 * i + 1] })
+  }
+
   spans
 }
 
 fn add_row(edit squares: List<Square>, y: Int, spans: [Span]) {
   proved require is_in_order(squares) and every square in squares { square.y < y }
+  proved require is_by_first(spans)
   claim is_in_order(squares) and every square in squares { square.y <= y }
+  claim if succeeds {
+    every square: Square {
+      squares.has(square)
+        == ((old squares).has(square) or (square.y == y and has_column(spans, square.x)))
+    }
+  }
 
   var next_x: Int = -grid_reach
-  for span in spans {
+  for at, span in spans {
     invariant is_in_order(squares)
       and every square in squares { (square.y, square.x) < (y, next_x) }
+    invariant every square: Square {
+      squares.has(square)
+        == ((old squares).has(square) or (square.y == y and has_column(spans[..at], square.x)))
+    }
+
+    invariant every x: GridIndex {
+      if at < spans.size and spans[at].first <= x < next_x { has_column(spans[..at], x) }
+    }
 
     next_x = max(next_x, span.first)
     while next_x < span.past {
+      invariant every square: Square {
+        squares.has(square)
+          == ((old squares).has(square)
+            or (square.y == y
+              and (has_column(spans[..at], square.x) or span.first <= square.x < next_x)))
+      }
+
       if squares.size == max_squares { fail BadOutline.too_many_squares }
       squares.push(Square { x: next_x, y })
       next_x += 1
