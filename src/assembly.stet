@@ -3,8 +3,12 @@ import error
 import time { Date }
 import ./labels { Label, Square }
 import ./outline { BadOutline, Corner }
-import ./picker { Candidate, Terms }
+import ./picker { Candidate, is_acceptable, Terms, Windows }
+import ./promises { is_usable, square_of, time_of }
 import ./state { Dates, Manifest, Place, place_of, State }
+import ./window { is_no_worse, Window }
+
+part assembly_lemmas
 
 // The most tiles that an order's squares may have in its dates, which keeps it within a request's
 // memory.
@@ -14,14 +18,11 @@ spec fn is_in_dates(label: Label, terms: Terms) -> Bool {
   terms.from.start_of_day() <= label.taken_at < terms.to.start_of_day() + 24h
 }
 
-spec fn is_usable(state: State, id: Text, terms: Terms) -> Bool {
-  state.tiles.row(id) is some(tile)
-    and state.withdrawals.row(id) is none
-    and tile.label.cloud <= terms.max_cloud
-    and is_in_dates(tile.label, terms)
-}
-
 pub fn assemble(state: State, corners: [Corner], terms: Terms) -> Manifest {
+  // It answers the order that it was given, square by square.
+  claim if succeeds { result.outline == corners and result.terms == terms }
+  claim if succeeds { promises.lists_each_square_once(state, result) }
+
   // A customer is never given a tile that's withdrawn, too cloudy or from other dates.
   claim if succeeds {
     every id in result.tiles { is_usable(state, id, terms) }
@@ -36,15 +37,28 @@ pub fn assemble(state: State, corners: [Corner], terms: Terms) -> Manifest {
     }
   }
 
+  // No other tiles in the archive would have made a tighter window, or one as tight and newer.
+  claim if succeeds { promises.has_its_tiles_dates(state, result) }
+  claim if succeeds { promises.has_tightest_dates(state, result) }
+  claim if succeeds { promises.has_tightest_span(state, result) }
+  claim if succeeds { promises.has_newest_tiles(state, result) }
+
   squares = outline.squares_under(corners) catch BadOutline(why) { fail refusal(why) }
-  choice = picker.choose(terms, candidates_for(state, squares, terms))
+  found = candidates_for(state, squares, terms)
+  choice = picker.choose(terms, found)
   (tiles, unavailable) = sort_out(squares, choice.tiles)
   window = choice.windows.map(it => Dates {
     from: Date.from_day_number(it.days.first),
     to: Date.from_day_number(it.days.last),
   })
 
-  Manifest { outline: corners, terms, window, tiles, unavailable }
+  manifest = Manifest { outline: corners, terms, window, tiles, unavailable }
+  proof promises_are_kept(
+    state,
+    Steps { squares, found, chosen: choice.tiles, manifest },
+    choice.windows,
+  )
+  manifest
 }
 
 // Returns the draft, or assembles its order again if one of its tiles has since been withdrawn.
@@ -132,24 +146,61 @@ fn candidates_in(state: State, square: Square, terms: Terms) -> List<Candidate> 
   })
 }
 
+spec fn ids_of(chosen: [Candidate?]) -> [Text] {
+  last = chosen.last() else return []
+  earlier = ids_of(chosen[..chosen.size - 1])
+  if last is some(tile) { earlier + [tile.id] } else { earlier }
+}
+
+spec fn left_out(squares: [Square], chosen: [Candidate?]) -> [Square] {
+  square = squares.last() else return []
+  last = chosen.last() else return []
+  earlier = left_out(squares[..squares.size - 1], chosen[..chosen.size - 1])
+  if last is none { earlier + [square] } else { earlier }
+}
+
+spec fn is_sorted_out(
+  squares: [Square],
+  chosen: [Candidate?],
+  tiles: [Text],
+  unavailable: [Square],
+) -> Bool {
+  squares.size == chosen.size
+    and tiles == ids_of(chosen)
+    and unavailable == left_out(squares, chosen)
+    and tiles.size + unavailable.size == squares.size
+    and (every i in 0..squares.size {
+      if chosen[i] is some(tile) { tiles.has(tile.id) } else { unavailable.has(squares[i]) }
+    })
+    and (every id in tiles {
+      any i in 0..squares.size { chosen[i] is some(tile) and tile.id == id }
+    })
+    and every square in unavailable {
+      any i in 0..squares.size { chosen[i] is none and squares[i] == square }
+    }
+}
+
 // Returns the ids of the tiles that were chosen, and the squares that got none.
 fn sort_out(squares: [Square], chosen: [Candidate?]) -> (List<Text>, List<Square>) {
   proved require squares.size == chosen.size
-  claim result.0.size + result.1.size == squares.size
-  claim every i in 0..squares.size {
-    if chosen[i] is some(tile) { result.0.has(tile.id) } else { result.1.has(squares[i]) }
-  }
-
-  claim every id in result.0 {
-    any i in 0..squares.size { chosen[i] is some(tile) and tile.id == id }
-  }
-
-  claim every square in result.1 {
-    any i in 0..squares.size { chosen[i] is none and squares[i] == square }
-  }
+  claim is_sorted_out(squares, chosen, result.0, result.1)
 
   var tiles = List<Text>(), unavailable = List<Square>()
   for i, square in squares {
+    invariant tiles == ids_of(chosen[..i]) and unavailable == left_out(squares[..i], chosen[..i])
+    invariant tiles.size + unavailable.size == i
+    invariant every j in 0..i {
+      if chosen[j] is some(tile) { tiles.has(tile.id) } else { unavailable.has(squares[j]) }
+    }
+
+    invariant every id in tiles {
+      any j in 0..i { chosen[j] is some(tile) and tile.id == id }
+    }
+
+    invariant every other in unavailable {
+      any j in 0..i { chosen[j] is none and squares[j] == other }
+    }
+
     if chosen[i] is some(tile) { tiles.push(tile.id) } else { unavailable.push(square) }
   }
 

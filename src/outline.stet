@@ -61,7 +61,7 @@ pub fn squares_under(corners: [Corner]) -> List<Square> {
   squares
 }
 
-spec fn is_in_order(squares: [Square]) -> Bool {
+pub spec fn is_in_order(squares: [Square]) -> Bool {
   every i in 0..squares.size {
     every j in 0..i { (squares[j].y, squares[j].x) < (squares[i].y, squares[i].x) }
   }

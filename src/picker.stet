@@ -37,6 +37,11 @@ pub fn choose(terms: Terms, squares: [List<Candidate>]) -> Choice {
     }
   }
 
+  // There are no windows without a tile.
+  claim if result.windows is not none {
+    any chosen in result.tiles { chosen is not none }
+  }
+
   // No other dates that would serve the same squares are fewer, or as few and newer.
   claim if result.windows is some(windows) {
     every rival: Window {
@@ -51,6 +56,13 @@ pub fn choose(terms: Terms, squares: [List<Candidate>]) -> Choice {
     }
   }
 
+  // Within the windows, each square gets its newest tile.
+  claim every i in 0..squares.size {
+    if result.tiles[i] is some(tile) and result.windows is some(windows) {
+      is_newest(tile, squares[i], terms, windows)
+    }
+  }
+
   days = tightest_days(terms, squares)
     else return Choice { windows: none, tiles: List.filled(squares.size, none) }
   windows = Windows { days, span: tightest_span(terms, squares, days) }
@@ -59,15 +71,15 @@ pub fn choose(terms: Terms, squares: [List<Candidate>]) -> Choice {
 
 spec fn day_of(tile: Candidate) -> Int { tile.taken_at.micros().floor_div(24 * 3600 * 1_000_000) }
 
-spec fn is_acceptable(terms: Terms, tile: Candidate) -> Bool {
+pub spec fn is_acceptable(terms: Terms, tile: Candidate) -> Bool {
   not tile.is_withdrawn
     and tile.cloud <= terms.max_cloud
     and terms.from.day_number() <= day_of(tile) <= terms.to.day_number()
 }
 
-spec fn is_on(days: Window, tile: Candidate) -> Bool { days.first <= day_of(tile) <= days.last }
+pub spec fn is_on(days: Window, tile: Candidate) -> Bool { days.first <= day_of(tile) <= days.last }
 
-spec fn is_during(span: Window, tile: Candidate) -> Bool {
+pub spec fn is_during(span: Window, tile: Candidate) -> Bool {
   span.first <= tile.taken_at.micros() <= span.last
 }
 
@@ -75,7 +87,7 @@ spec fn is_available(terms: Terms, candidates: [Candidate]) -> Bool {
   any tile in candidates { is_acceptable(terms, tile) }
 }
 
-spec fn days_serve(days: Window, terms: Terms, squares: [List<Candidate>]) -> Bool {
+pub spec fn days_serve(days: Window, terms: Terms, squares: [List<Candidate>]) -> Bool {
   every candidates in squares {
     if is_available(terms, candidates) {
       any tile in candidates { is_acceptable(terms, tile) and is_on(days, tile) }
@@ -83,7 +95,12 @@ spec fn days_serve(days: Window, terms: Terms, squares: [List<Candidate>]) -> Bo
   }
 }
 
-spec fn span_serves(span: Window, days: Window, terms: Terms, squares: [List<Candidate>]) -> Bool {
+pub spec fn span_serves(
+  span: Window,
+  days: Window,
+  terms: Terms,
+  squares: [List<Candidate>],
+) -> Bool {
   every candidates in squares {
     if is_available(terms, candidates) {
       any tile in candidates {
@@ -159,17 +176,26 @@ spec fn fits(tile: Candidate, terms: Terms, windows: Windows) -> Bool {
 }
 
 // Of tiles that were taken at one instant, the last to be uploaded has the greatest id.
+pub spec fn is_newest(
+  tile: Candidate,
+  candidates: [Candidate],
+  terms: Terms,
+  windows: Windows,
+) -> Bool {
+  every other in candidates {
+    if fits(other, terms, windows) {
+      other.taken_at < tile.taken_at or (other.taken_at == tile.taken_at and other.id <= tile.id)
+    }
+  }
+}
+
 fn newest(terms: Terms, candidates: [Candidate], windows: Windows) -> Candidate? {
   claim match result {
     some(tile) => candidates.has(tile) and fits(tile, terms, windows)
     none => every tile in candidates { not fits(tile, terms, windows) }
   }
 
-  claim if result is some(tile) {
-    every other in candidates {
-      if fits(other, terms, windows) { other.taken_at <= tile.taken_at }
-    }
-  }
+  claim if result is some(tile) { is_newest(tile, candidates, terms, windows) }
 
   fitting = candidates.filter(tile => {
     terms.accept(tile) and windows.days.has(tile.day()) and windows.span.has(tile.instant())

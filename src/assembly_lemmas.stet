@@ -1,0 +1,343 @@
+// Carries what's proved of the picker's choice among candidates over to a manifest and the archive.
+part of assembly
+
+// The steps from an order's squares to its manifest.
+spec data Steps {
+  squares: List<Square>,
+  found: List<List<Candidate>>,
+  chosen: List<Candidate?>,
+  manifest: Manifest,
+}
+
+// Each square's candidates were found, and it got an acceptable one unless it has none.
+spec fn were_taken(state: State, steps: Steps) -> Bool {
+  Steps { squares, found, chosen, manifest } = steps
+  found.size == squares.size
+    and chosen.size == squares.size
+    and (every i in 0..squares.size {
+      are_genuine(found[i], state, squares[i])
+        and are_complete(found[i], state, squares[i], manifest.terms)
+    })
+    and (every i in 0..squares.size {
+      match chosen[i] {
+        some(tile) => found[i].has(tile) and is_acceptable(manifest.terms, tile)
+        none => every tile in found[i] { not is_acceptable(manifest.terms, tile) }
+      }
+    })
+    and is_sorted_out(squares, chosen, manifest.tiles, manifest.unavailable)
+}
+
+spec fn are_inside(chosen: [Candidate?], windows: Windows) -> Bool {
+  every item in chosen {
+    if item is some(tile) {
+      picker.is_on(windows.days, tile) and picker.is_during(windows.span, tile)
+    }
+  }
+}
+
+proof fn promises_are_kept(state: State, steps: Steps, windows: Windows?) {
+  spec manifest = steps.manifest
+
+  require were_taken(state, steps)
+  require outline.is_in_order(steps.squares)
+  require every square: Square {
+    steps.squares.has(square) == outline.overlaps(manifest.outline, square)
+  }
+
+  require match windows {
+    none => manifest.window is none and every item in steps.chosen { item is none }
+    some(best) => manifest.window is some(dates)
+      and promises.days_of(dates) == best.days
+      and is_best(steps, best)
+  }
+
+  claim promises.lists_each_square_once(state, manifest)
+  claim every id in manifest.tiles { is_usable(state, id, manifest.terms) }
+  claim every id: Text {
+    if is_usable(state, id, manifest.terms) and square_of(state, id) is some(square) {
+      not manifest.unavailable.has(square)
+    }
+  } by {
+    unavailable_has_no_tile(state, steps, id)
+  }
+
+  claim promises.has_its_tiles_dates(state, manifest)
+  claim promises.has_tightest_dates(state, manifest)
+  claim promises.has_tightest_span(state, manifest)
+  claim promises.has_newest_tiles(state, manifest)
+
+  each_square_is_listed_once(state, steps)
+  chosen_agree(state, steps)
+  if windows is some(best) {
+    tiles_are_inside(state, steps, best)
+    tightest_in_archive(state, steps, best)
+    tightest_dates_are_used(state, manifest)
+    newest_in_archive(state, steps, best)
+  } else {
+    prove manifest.tiles.size == 0 by {
+      prove if manifest.tiles.size > 0 { manifest.tiles.has(manifest.tiles[0]) }
+    }
+  }
+}
+
+// What `picker.choose` claims of its windows.
+spec fn is_best(steps: Steps, windows: Windows) -> Bool {
+  terms = steps.manifest.terms
+  are_inside(steps.chosen, windows)
+    and (any item in steps.chosen { item is not none })
+    and (every rival: Window {
+      if picker.days_serve(rival, terms, steps.found) { is_no_worse(windows.days, rival) }
+    })
+    and (every rival: Window {
+      if picker.span_serves(rival, windows.days, terms, steps.found) {
+        is_no_worse(windows.span, rival)
+      }
+    })
+    and steps.chosen.size == steps.found.size
+    and every i in 0..steps.found.size {
+      if steps.chosen[i] is some(tile) { picker.is_newest(tile, steps.found[i], terms, windows) }
+    }
+}
+
+proof fn tightest_in_archive(state: State, steps: Steps, windows: Windows) {
+  require were_taken(state, steps) and is_best(steps, windows)
+  require steps.manifest.window is some(dates) and promises.days_of(dates) == windows.days
+  claim promises.has_tightest_dates(state, steps.manifest)
+  claim promises.has_tightest_span(state, steps.manifest)
+
+  tiles_are_inside(state, steps, windows)
+  prove every rival: Window {
+    if promises.days_serve(state, steps.manifest, rival) { is_no_worse(windows.days, rival) }
+  } by {
+    stand_ins_serve_days(state, steps, rival)
+  }
+
+  prove every rival: Window {
+    if promises.span_serves(state, steps.manifest, windows.days, rival) {
+      is_no_worse(windows.span, rival)
+    }
+  } by {
+    stand_ins_serve(state, steps, windows.days, rival)
+  }
+
+  prove promises.is_tightest_span(state, steps.manifest, windows.days, windows.span)
+}
+
+proof fn each_square_is_listed_once(state: State, steps: Steps) {
+  require were_taken(state, steps) and outline.is_in_order(steps.squares)
+  require every square: Square {
+    steps.squares.has(square) == outline.overlaps(steps.manifest.outline, square)
+  }
+
+  claim promises.lists_each_square_once(state, steps.manifest)
+
+  chosen_agree(state, steps)
+  prove every square: Square {
+    steps.manifest.tiles.count(id => square_of(state, id) == square)
+        + steps.manifest.unavailable.count(it => it == square)
+      == if steps.squares.has(square) { 1 } else { 0 }
+  } by {
+    counts_add_up(state, steps.squares, steps.chosen, square)
+    ordered_are_distinct(steps.squares, square)
+  }
+}
+
+// A candidate and its row in the archive say the same.
+spec fn agrees(state: State, tile: Candidate, square: Square, terms: Terms) -> Bool {
+  square_of(state, tile.id) == square
+    and time_of(state, tile.id) == tile.taken_at.micros()
+    and is_usable(state, tile.id, terms) == is_acceptable(terms, tile)
+}
+
+proof fn candidates_agree(state: State, candidates: [Candidate], square: Square, terms: Terms) {
+  require are_genuine(candidates, state, square)
+  claim every tile in candidates { agrees(state, tile, square, terms) }
+}
+
+proof fn usable_is_found(state: State, steps: Steps, i: Int, id: Text) {
+  require were_taken(state, steps) and 0 <= i < steps.squares.size
+  require is_usable(state, id, steps.manifest.terms) and square_of(state, id) == steps.squares[i]
+  claim any tile in steps.found[i] {
+    tile.id == id
+      and is_acceptable(steps.manifest.terms, tile)
+      and tile.taken_at.micros() == time_of(state, id)
+  }
+
+  candidates_agree(state, steps.found[i], steps.squares[i], steps.manifest.terms)
+}
+
+proof fn chosen_agree(state: State, steps: Steps) {
+  require were_taken(state, steps)
+  claim every i in 0..steps.squares.size {
+    if steps.chosen[i] is some(tile) {
+      agrees(state, tile, steps.squares[i], steps.manifest.terms)
+        and is_usable(state, tile.id, steps.manifest.terms)
+    }
+  } by {
+    candidates_agree(state, steps.found[i], steps.squares[i], steps.manifest.terms)
+  }
+}
+
+proof fn unavailable_has_no_tile(state: State, steps: Steps, id: Text) {
+  require were_taken(state, steps)
+  claim if is_usable(state, id, steps.manifest.terms) and square_of(state, id) is some(square) {
+    not steps.manifest.unavailable.has(square)
+  }
+
+  prove every i in 0..steps.squares.size {
+    if is_usable(state, id, steps.manifest.terms) and square_of(state, id) == steps.squares[i] {
+      steps.chosen[i] is not none
+    }
+  } by {
+    usable_is_found(state, steps, i, id)
+  }
+}
+
+// If each chosen tile has a stand-in within two windows, then each available square has a candidate
+// there.
+proof fn stand_ins_serve(state: State, steps: Steps, days: Window, span: Window) {
+  require were_taken(state, steps) and promises.span_serves(state, steps.manifest, days, span)
+  claim picker.span_serves(span, days, steps.manifest.terms, steps.found)
+
+  prove every i in 0..steps.squares.size {
+    if steps.chosen[i] is not none {
+      has_candidate_within(steps.found[i], steps.manifest.terms, days, span)
+    }
+  } by {
+    stand_in_serves(state, steps, days, span, i)
+  }
+}
+
+spec fn has_candidate_within(
+  candidates: [Candidate],
+  terms: Terms,
+  days: Window,
+  span: Window,
+) -> Bool {
+  any tile in candidates {
+    is_acceptable(terms, tile) and picker.is_on(days, tile) and picker.is_during(span, tile)
+  }
+}
+
+proof fn stand_in_serves(state: State, steps: Steps, days: Window, span: Window, i: Int) {
+  require were_taken(state, steps) and promises.span_serves(state, steps.manifest, days, span)
+  require 0 <= i < steps.squares.size and steps.chosen[i] is not none
+  claim has_candidate_within(steps.found[i], steps.manifest.terms, days, span)
+
+  chosen_agree(state, steps)
+  if steps.chosen[i] is some(chosen) {
+    prove steps.manifest.tiles.has(chosen.id)
+    prove every id: Text {
+      if promises.can_stand_in(state, id, chosen.id, steps.manifest.terms)
+          and promises.is_on(state, id, days)
+          and promises.is_during(state, id, span) {
+        has_candidate_within(steps.found[i], steps.manifest.terms, days, span)
+      }
+    } by {
+      usable_is_found(state, steps, i, id)
+    }
+  }
+}
+
+proof fn stand_ins_serve_days(state: State, steps: Steps, days: Window) {
+  require were_taken(state, steps) and promises.days_serve(state, steps.manifest, days)
+  claim picker.days_serve(days, steps.manifest.terms, steps.found)
+
+  stand_ins_serve(state, steps, days, Window { first: -(1 << 59), last: 1 << 59 })
+}
+
+proof fn tiles_are_inside(state: State, steps: Steps, windows: Windows) {
+  require were_taken(state, steps) and are_inside(steps.chosen, windows)
+  claim every id in steps.manifest.tiles {
+    is_usable(state, id, steps.manifest.terms)
+      and promises.is_on(state, id, windows.days)
+      and promises.is_during(state, id, windows.span)
+  }
+
+  chosen_agree(state, steps)
+}
+
+// If no tile were on the first date or the last, the others would serve without it.
+proof fn tightest_dates_are_used(state: State, manifest: Manifest) {
+  require manifest.tiles.size > 0 and promises.has_tightest_dates(state, manifest)
+  require manifest.window is some(dates) and every id in manifest.tiles {
+    is_usable(state, id, manifest.terms) and promises.is_on(state, id, promises.days_of(dates))
+  }
+
+  claim promises.has_its_tiles_dates(state, manifest)
+
+  if manifest.window is some(dates) {
+    spec days = promises.days_of(dates)
+    spec later = Window { first: days.first + 1, last: days.last }
+    spec earlier = Window { first: days.first, last: days.last - 1 }
+    prove not promises.days_serve(state, manifest, later)
+    prove not promises.days_serve(state, manifest, earlier)
+    prove every id in manifest.tiles { promises.can_stand_in(state, id, id, manifest.terms) }
+  }
+}
+
+proof fn newest_in_archive(state: State, steps: Steps, windows: Windows) {
+  require were_taken(state, steps) and are_inside(steps.chosen, windows)
+  require every i in 0..steps.squares.size {
+    if steps.chosen[i] is some(tile) {
+      picker.is_newest(tile, steps.found[i], steps.manifest.terms, windows)
+    }
+  }
+
+  claim promises.has_newest_tiles(state, steps.manifest)
+
+  prove every i in 0..steps.squares.size {
+    if steps.chosen[i] is some(tile) { promises.is_newest(state, steps.manifest, tile.id) }
+  } by {
+    newest_of_square(state, steps, windows, i)
+  }
+}
+
+proof fn newest_of_square(state: State, steps: Steps, windows: Windows, i: Int) {
+  require were_taken(state, steps)
+    and are_inside(steps.chosen, windows)
+    and 0 <= i < steps.squares.size
+  require if steps.chosen[i] is some(tile) {
+    picker.is_newest(tile, steps.found[i], steps.manifest.terms, windows)
+  }
+
+  claim if steps.chosen[i] is some(tile) { promises.is_newest(state, steps.manifest, tile.id) }
+
+  chosen_agree(state, steps)
+  tiles_are_inside(state, steps, windows)
+  if steps.chosen[i] is some(tile) {
+    prove every id: Text {
+      if promises.can_stand_in(state, id, tile.id, steps.manifest.terms)
+          and promises.is_by_latest(state, steps.manifest, id)
+          and time_of(state, id) >= time_of(state, tile.id) {
+        time_of(state, id) == time_of(state, tile.id) and id <= tile.id
+      }
+    } by {
+      usable_is_found(state, steps, i, id)
+      prove promises.is_on(state, id, windows.days) and promises.is_during(state, id, windows.span)
+    }
+  }
+}
+
+// Sorting out lists each square as often as it was there.
+proof fn counts_add_up(state: State, squares: [Square], chosen: [Candidate?], square: Square) {
+  require squares.size == chosen.size
+  require every i in 0..squares.size {
+    if chosen[i] is some(tile) { square_of(state, tile.id) == squares[i] }
+  }
+
+  claim ids_of(chosen).count(id => square_of(state, id) == square)
+      + left_out(squares, chosen).count(it => it == square)
+    == squares.count(it => it == square)
+
+  if squares.size > 0 {
+    counts_add_up(state, squares[..squares.size - 1], chosen[..chosen.size - 1], square)
+  }
+}
+
+proof fn ordered_are_distinct(squares: [Square], square: Square) {
+  require outline.is_in_order(squares)
+  claim squares.count(it => it == square) == if squares.has(square) { 1 } else { 0 }
+
+  if squares.size > 0 { ordered_are_distinct(squares[..squares.size - 1], square) }
+}

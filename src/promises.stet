@@ -1,0 +1,121 @@
+// What a manifest promises its customer, in terms of the whole archive. Only claims use this.
+import ./labels { Square }
+import ./outline { overlaps }
+import ./picker { Terms }
+import ./state { Dates, Manifest, State }
+import ./window { is_no_worse, Window }
+
+pub spec fn square_of(state: State, id: Text) -> Square? { state.tiles.row(id)?.label.square }
+
+// Microseconds since 1970. It's only asked of tiles that exist.
+pub spec fn time_of(state: State, id: Text) -> Int {
+  if state.tiles.row(id) is some(tile) { tile.label.taken_at.micros() } else { 0 }
+}
+
+pub spec fn day_of(state: State, id: Text) -> Int {
+  time_of(state, id).floor_div(24 * 3600 * 1_000_000)
+}
+
+pub spec fn is_usable(state: State, id: Text, terms: Terms) -> Bool {
+  state.tiles.row(id) is some(tile)
+    and state.withdrawals.row(id) is none
+    and tile.label.cloud <= terms.max_cloud
+    and terms.from.start_of_day() <= tile.label.taken_at < terms.to.start_of_day() + 24h
+}
+
+// A square that the outline overlaps is there once, with a tile of its own or as unavailable. No
+// other square is there at all.
+pub spec fn lists_each_square_once(state: State, manifest: Manifest) -> Bool {
+  every square: Square {
+    manifest.tiles.count(id => square_of(state, id) == square)
+        + manifest.unavailable.count(it => it == square)
+      == if overlaps(manifest.outline, square) { 1 } else { 0 }
+  }
+}
+
+// The window runs from the earliest tile's date to the latest's, and is none if there are no tiles.
+pub spec fn has_its_tiles_dates(state: State, manifest: Manifest) -> Bool {
+  match manifest.window {
+    none => manifest.tiles.size == 0
+    some(dates) => (every id in manifest.tiles { is_on(state, id, days_of(dates)) })
+      and (any id in manifest.tiles { day_of(state, id) == dates.from.day_number() })
+      and any id in manifest.tiles { day_of(state, id) == dates.to.day_number() }
+  }
+}
+
+// No other dates in which each chosen tile has a stand-in are fewer, or as few and newer.
+pub spec fn has_tightest_dates(state: State, manifest: Manifest) -> Bool {
+  every rival: Window {
+    if manifest.window is some(dates) and days_serve(state, manifest, rival) {
+      is_no_worse(days_of(dates), rival)
+    }
+  }
+}
+
+// The tiles lie in a span of time. No other within the window's dates, in which each of them has a
+// stand-in, is shorter, or as short and newer.
+pub spec fn has_tightest_span(state: State, manifest: Manifest) -> Bool {
+  if manifest.window is some(dates) {
+    any span: Window { is_tightest_span(state, manifest, days_of(dates), span) }
+  }
+}
+
+pub spec fn is_tightest_span(state: State, manifest: Manifest, days: Window, span: Window) -> Bool {
+  (every id in manifest.tiles { is_during(state, id, span) }) and every rival: Window {
+    if span_serves(state, manifest, days, rival) { is_no_worse(span, rival) }
+  }
+}
+
+// Up to the time of the manifest's latest tile, no stand-in is newer than the tile that was chosen,
+// or as new with a greater id.
+pub spec fn has_newest_tiles(state: State, manifest: Manifest) -> Bool {
+  every chosen in manifest.tiles { is_newest(state, manifest, chosen) }
+}
+
+pub spec fn is_newest(state: State, manifest: Manifest, chosen: Text) -> Bool {
+  every id: Text {
+    if can_stand_in(state, id, chosen, manifest.terms) and is_by_latest(state, manifest, id) {
+      time_of(state, id) < time_of(state, chosen)
+        or (time_of(state, id) == time_of(state, chosen) and id <= chosen)
+    }
+  }
+}
+
+pub spec fn is_by_latest(state: State, manifest: Manifest, id: Text) -> Bool {
+  any latest in manifest.tiles { time_of(state, id) <= time_of(state, latest) }
+}
+
+// A stand-in for a tile is any usable tile of the same square, including itself.
+pub spec fn can_stand_in(state: State, id: Text, chosen: Text, terms: Terms) -> Bool {
+  is_usable(state, id, terms) and square_of(state, id) == square_of(state, chosen)
+}
+
+pub spec fn days_serve(state: State, manifest: Manifest, days: Window) -> Bool {
+  every chosen in manifest.tiles {
+    any id: Text {
+      can_stand_in(state, id, chosen, manifest.terms) and is_on(state, id, days)
+    }
+  }
+}
+
+pub spec fn span_serves(state: State, manifest: Manifest, days: Window, span: Window) -> Bool {
+  every chosen in manifest.tiles {
+    any id: Text {
+      can_stand_in(state, id, chosen, manifest.terms)
+        and is_on(state, id, days)
+        and is_during(state, id, span)
+    }
+  }
+}
+
+pub spec fn days_of(dates: Dates) -> Window {
+  Window { first: dates.from.day_number(), last: dates.to.day_number() }
+}
+
+pub spec fn is_on(state: State, id: Text, days: Window) -> Bool {
+  days.first <= day_of(state, id) <= days.last
+}
+
+pub spec fn is_during(state: State, id: Text, span: Window) -> Bool {
+  span.first <= time_of(state, id) <= span.last
+}
