@@ -24,18 +24,10 @@ pub fn assemble(state: State, corners: [Corner], terms: Terms) -> Manifest {
   claim if succeeds { promises.lists_each_square_once(state, result) }
 
   // A customer is never given a tile that's withdrawn, too cloudy or from other dates.
-  claim if succeeds {
-    every id in result.tiles { is_usable(state, id, terms) }
-  }
+  claim if succeeds { promises.has_only_usable_tiles(state, result) }
 
   // Nor are they told that a square is unavailable when the archive has a tile for it.
-  claim if succeeds {
-    every id: Text {
-      if state.tiles.row(id) is some(tile) and is_usable(state, id, terms) {
-        not result.unavailable.has(tile.label.square)
-      }
-    }
-  }
+  claim if succeeds { promises.withholds_no_square(state, result) }
 
   // No other tiles in the archive would have made a tighter window, or one as tight and newer.
   claim if succeeds { promises.has_its_tiles_dates(state, result) }
@@ -65,6 +57,16 @@ pub fn assemble(state: State, corners: [Corner], terms: Terms) -> Manifest {
 pub fn without_withdrawn(state: State, draft: Manifest) -> Manifest {
   claim if succeeds {
     every id in result.tiles { state.withdrawals.row(id) is none }
+  }
+
+  claim if succeeds {
+    result.outline == draft.outline and result.terms == draft.terms
+  }
+
+  claim if every id in draft.tiles { state.withdrawals.row(id) is none } {
+    succeeds and result == draft
+  } else {
+    fails or promises.are_kept(state, result)
   }
 
   if state.withdrawn_count(draft) == 0 {

@@ -4,6 +4,7 @@ import json { Json }
 import time { Date }
 import server/http { Request, Response, SignedIn }
 import server/private_rows { Private }
+import server/saved_state { Tx }
 import server/verbs { Verbs }
 import ./access
 import ./assembly
@@ -71,7 +72,19 @@ fn show(caller: SignedIn<Text>, request: Request, id: Str) -> ManifestView {
 
 data Order is Json { outline: List<Corner>, from: Date, to: Date, max_cloud: CloudCover }
 
+spec fn is_for(order: Order, corners: [Corner], terms: Terms) -> Bool {
+  corners == order.outline
+    and terms.from == order.from
+    and terms.to == order.to
+    and terms.max_cloud == order.max_cloud
+}
+
 fn create(caller: SignedIn<Text>, request: Request, order: Order) -> Response {
+  // What's saved was assembled from the outline and the terms that were sent.
+  claim before save(_, _, draft) {
+    is_for(order, draft.outline, draft.terms) and assembly.assemble returned draft
+  }
+
   error.check(order.from <= order.to, "`from` is after `to`.", code: "bad_dates")
   terms = Terms { from: order.from, to: order.to, max_cloud: order.max_cloud }
 
@@ -83,18 +96,29 @@ fn create(caller: SignedIn<Text>, request: Request, order: Order) -> Response {
 
   // A repeat under an idempotency key gets this response again, so it holds only the id. The reply
   // is made from the current flags.
-  receipt = database.write(request, caller, (state, tx) => {
-    viewer = access.writer_for(state, tx, :order)
-    (id, manifest) = (tx.new_id(), assembly.without_withdrawn(state, draft))
-    state.manifests.insert(
-      viewer.key(id),
-      Private(tx.user_id, Saved { created_at: tx.now, manifest }),
-    )
-    http.text(201, id)
-  })
+  receipt =
+    database.write(request, caller, (state, tx) => http.text(201, save(edit state, edit tx, draft)))
 
   id = receipt.bytes()?.utf8() else panic("the receipt is an id")
   http.json_of(201, show(caller, request, id))
+}
+
+// Returns the new manifest's id.
+fn save(edit state: State, edit tx: Tx, draft: Manifest) -> Text {
+  claim if succeeds {
+    state.manifests.row((tx.user_id, result)) == Private(tx.user_id, Saved {
+      created_at: tx.now,
+      manifest: assembly.without_withdrawn(old state, draft),
+    })
+  }
+
+  viewer = access.writer_for(state, tx, :order)
+  (id, manifest) = (tx.new_id(), assembly.without_withdrawn(state, draft))
+  state.manifests.insert(
+    viewer.key(id),
+    Private(tx.user_id, Saved { created_at: tx.now, manifest }),
+  )
+  id
 }
 
 data Summary {

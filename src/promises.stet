@@ -5,6 +5,17 @@ import ./picker { Terms }
 import ./state { Dates, Manifest, State }
 import ./window { is_no_worse, Window }
 
+// All of the promises below.
+pub spec fn are_kept(state: State, manifest: Manifest) -> Bool {
+  lists_each_square_once(state, manifest)
+    and has_only_usable_tiles(state, manifest)
+    and withholds_no_square(state, manifest)
+    and has_its_tiles_dates(state, manifest)
+    and has_tightest_dates(state, manifest)
+    and has_tightest_span(state, manifest)
+    and has_newest_tiles(state, manifest)
+}
+
 pub spec fn square_of(state: State, id: Text) -> Square? { state.tiles.row(id)?.label.square }
 
 // Microseconds since 1970. It's only asked of tiles that exist.
@@ -30,6 +41,18 @@ pub spec fn lists_each_square_once(state: State, manifest: Manifest) -> Bool {
     manifest.tiles.count(id => square_of(state, id) == square)
         + manifest.unavailable.count(it => it == square)
       == if overlaps(manifest.outline, square) { 1 } else { 0 }
+  }
+}
+
+pub spec fn has_only_usable_tiles(state: State, manifest: Manifest) -> Bool {
+  every id in manifest.tiles { is_usable(state, id, manifest.terms) }
+}
+
+pub spec fn withholds_no_square(state: State, manifest: Manifest) -> Bool {
+  every id: Text {
+    if state.tiles.row(id) is some(tile) and is_usable(state, id, manifest.terms) {
+      not manifest.unavailable.has(tile.label.square)
+    }
   }
 }
 
