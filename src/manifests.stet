@@ -46,6 +46,17 @@ fn view(state: State, id: Str, saved: Saved) -> ManifestView {
       and (tile.withdrawn is not none) == (state.withdrawals.row(tile.id) is not none)
   }
 
+  claim every i, tile in result.tiles { tiles.shows(tile, state, saved.manifest.tiles[i]) }
+  claim result.withdrawn_count
+    == saved.manifest.tiles.count(it => state.withdrawals.row(it) is not none)
+
+  // The rest is just as it was saved.
+  claim result.id == id and result.created_at == saved.created_at
+  claim result.outline == saved.manifest.outline
+  claim Terms { from: result.from, to: result.to, max_cloud: result.max_cloud }
+    == saved.manifest.terms
+  claim result.window == saved.manifest.window and result.unavailable == saved.manifest.unavailable
+
   Manifest { terms, window, unavailable, .. } = saved.manifest
   ManifestView {
     id,
@@ -64,10 +75,17 @@ fn view(state: State, id: Str, saved: Saved) -> ManifestView {
 }
 
 fn show(caller: SignedIn<Text>, request: Request, id: Str) -> ManifestView {
-  database.read(request, state => {
-    viewer = access.viewer_for(state, caller, :order)
-    view(state, id, access.manifest(state, viewer, id))
-  })
+  database.read(request, state => view_own(state, caller, id))
+}
+
+fn view_own(state: State, caller: SignedIn<Text>, id: Str) -> ManifestView {
+  // It shows the row that's saved under this caller and id.
+  claim before view(_, shown_id, saved) {
+    shown_id == id and state.manifests.row((caller.id, id)) == Private(caller.id, saved)
+  }
+
+  viewer = access.viewer_for(state, caller, :order)
+  view(state, id, access.manifest(state, viewer, id))
 }
 
 data Order is Json { outline: List<Corner>, from: Date, to: Date, max_cloud: CloudCover }
@@ -135,21 +153,32 @@ data ManifestPage { manifests: List<Summary>, next: Text? }
 Summary is Json { writes_null = true }
 ManifestPage is Json { writes_null = true }
 
+fn summary(state: State, id: Str, saved: Saved) -> Summary {
+  // A list has no other flag, so it counts each tile that's withdrawn, and no other.
+  claim result.withdrawn_count
+    == saved.manifest.tiles.count(it => state.withdrawals.row(it) is not none)
+  claim result.id == id and result.window == saved.manifest.window
+  claim result.tile_count == saved.manifest.tiles.size
+  claim result.unavailable_count == saved.manifest.unavailable.size
+
+  Saved { created_at, manifest } = saved
+  Summary {
+    id,
+    created_at,
+    window: manifest.window,
+    tile_count: manifest.tiles.size,
+    unavailable_count: manifest.unavailable.size,
+    withdrawn_count: state.withdrawn_count(manifest),
+  }
+}
+
 // Lists the caller's manifests, newest first.
 fn list(caller: SignedIn<Text>, request: Request, wanted: Wanted) -> ManifestPage {
   database.read(request, state => {
     viewer = access.viewer_for(state, caller, :order)
     rows = state.manifests.all().under(viewer.customer()).reversed()
     page = rows.page(wanted.cursor, wanted.limit, ((_, id), stored) => {
-      Saved { created_at, manifest } = try access.read_manifest(viewer, stored)
-      Summary {
-        id,
-        created_at,
-        window: manifest.window,
-        tile_count: manifest.tiles.size,
-        unavailable_count: manifest.unavailable.size,
-        withdrawn_count: state.withdrawn_count(manifest),
-      }
+      summary(state, id, try access.read_manifest(viewer, stored))
     })
 
     ManifestPage { manifests: page.items, next: page.next }

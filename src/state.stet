@@ -85,6 +85,8 @@ pub fn State.find_copy(self, label: Label, sha256: Str) -> Text? {
 }
 
 pub fn State.withdrawn_count(self, manifest: Manifest) -> Size {
+  claim result == manifest.tiles.count(id => @withdrawals.row(id) is not none)
+
   manifest.tiles.count(id => @withdrawals.has(id))
 }
 

@@ -46,7 +46,21 @@ pub data TileView {
 
 pub TileView is Json { writes_null = true }
 
+// The view has this tile's own label, picture and withdrawal.
+pub spec fn shows(shown: TileView, state: State, id: Text) -> Bool {
+  state.tiles.row(id) is some(tile)
+    and shown.id == id
+    and (shown.x == tile.label.square.x and shown.y == tile.label.square.y)
+    and (shown.taken_at == tile.label.taken_at and shown.cloud == tile.label.cloud)
+    and (shown.bytes == tile.image.blob.size and shown.sha256 == tile.image.sha256)
+    and shown.url == "/tiles/{id}/image"
+    and shown.withdrawn?.at == state.withdrawals.row(id)?.at
+    and shown.withdrawn?.reason == state.withdrawals.row(id)?.reason
+}
+
 pub fn view(state: State, id: Str) -> TileView? {
+  claim if result is some(shown) { shows(shown, state, id) } else { state.tiles.row(id) is none }
+
   Tile { label, image, .. } = try state.tiles.get(id)
   TileView {
     id,
