@@ -6,6 +6,7 @@ import sha256
 import tasks
 import server/access_test { Customer }
 import server/request_search
+import server/two_worlds
 import server/scenarios {
   Reply, TestClient, anonymous, as_user, checkpoint, kill, move_clock, power_loss, start,
   stored_rows, wait,
@@ -431,6 +432,21 @@ test "whatever fails, what was acknowledged is kept, and a retry doesn't repeat 
     expect ann.get(retry.text_at("url")).body == "picture"
     expect station.get("/tiles?x=1&y=0").int_at("tiles.size") == 1
     expect order(ann).status() == 201 and ann.get("/manifests").int_at("manifests.size") == 1
+  })
+}
+
+test "nobody else can tell that Ann has a manifest" with scenarios {
+  set_time_limit(5m)
+  two_worlds.run(with_server, worlds => {
+    (station, quinn) = (member("station", "station"), member("quinn", "quality"))
+    (ann, bo) = (member("ann", "customer"), member("bo", "customer"))
+    used = add_tile(station, 0, 0, "03T14:00")
+    _ = order(bo)
+    outsiders = [bo, station, quinn, log_in("boss"), anonymous()]
+    _ = worlds.secretly(owner: ann, outsiders: outsiders, () => order(ann))
+    _ = order(bo)
+    _ = withdraw(quinn, used)
+    worlds.also_get(["/manifests?limit=1", "/tiles?x=0&y=0"])
   })
 }
 

@@ -84,8 +84,39 @@ fn view_own(state: State, caller: SignedIn<Text>, id: Str) -> ManifestView {
     shown_id == id and state.manifests.row((caller.id, id)) == Private(caller.id, saved)
   }
 
+  // A former customer gets nothing.
+  claim if succeeds { state.roles.row(caller.id) == :customer }
+
   viewer = access.viewer_for(state, caller, :order)
   view(state, id, access.manifest(state, viewer, id))
+}
+
+type Outcome = shown(ManifestView) | refused(error.Error)
+
+fn outcome_of_showing(state: State, caller: SignedIn<Text>, id: Str) -> Outcome {
+  :shown(view_own(state, caller, id) catch refusal { return :refused(refusal) })
+}
+
+// Adding, changing or removing someone else's manifest makes no difference to what a caller is
+// shown for any id, or to how they're refused. Nothing calls this: it's here to be proved.
+pub fn others_manifests_are_hidden(
+  edit state: State,
+  caller: SignedIn<Text>,
+  id: Str,
+  others_key: (Text, Text),
+  others_row: Private<Saved>?,
+) -> ProofOnly<Bool> fails nothing {
+  claim result
+
+  if others_key.0 == caller.id { return proof_only(true) }
+  before = outcome_of_showing(state, caller, id)
+  match others_row {
+    some(row) => state.manifests.put(others_key, row)
+    none => state.manifests.remove(others_key)
+  }
+
+  after = outcome_of_showing(state, caller, id)
+  proof_only(identical(before, after))
 }
 
 data Order is Json { outline: List<Corner>, from: Date, to: Date, max_cloud: CloudCover }

@@ -120,17 +120,25 @@ fn show(caller: SignedIn<Text>, request: Request, id: Str) -> TileView {
 }
 
 fn download(caller: SignedIn<Text>, edit out: http.Stream, request: Request, id: Str) {
-  tile = database.read(request, state => {
-    viewer = access.viewer_for(state, caller, :get_tile)
-    if state.withdrawals.has(id) and not viewer.may(:get_withdrawn_image) {
-      fail error.new(410, "Quality staff have withdrawn this tile.", code: "withdrawn")
-    }
-
-    error.found(state.tiles.get(id))
-  })
-
+  tile = database.read(request, state => tile_to_download(state, caller, id))
   folder = database.upload_folder()
   attachments.send(request, folder, tile.image, "application/octet-stream", "{id}.tile", edit out)
+}
+
+fn tile_to_download(state: State, caller: SignedIn<Text>, id: Str) -> Tile {
+  // Anyone with a role gets the tile that they asked for, but only quality staff a withdrawn one.
+  claim if succeeds { state.tiles.row(id) == result }
+  claim succeeds
+    == (state.tiles.row(id) is not none
+      and state.roles.row(caller.id) is some(role)
+      and (role is :quality or state.withdrawals.row(id) is none))
+
+  viewer = access.viewer_for(state, caller, :get_tile)
+  if state.withdrawals.has(id) and not viewer.may(:get_withdrawn_image) {
+    fail error.new(410, "Quality staff have withdrawn this tile.", code: "withdrawn")
+  }
+
+  error.found(state.tiles.get(id))
 }
 
 pub type PageSize = Int where 1 <= it <= 200
