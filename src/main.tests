@@ -476,3 +476,124 @@ test "each route keeps customers apart" with scenarios {
 test "no sequence of requests breaks a rule" (seed: request_search.Seed) with scenarios {
   request_search.run(with_server, seed, set_up_customer)
 }
+
+// The model is a plain list of tiles. It answers an order by trying every way of giving each square
+// a tile, and ranking them. There are few times and places, so ties are common.
+type Column = Int where -1 <= it <= 1
+type Day = Int where 1 <= it <= 4
+type Hour = Int where it == 0 or it == 23
+type Cloud = Int where 9 <= it <= 11
+
+type Step =
+  | upload(Column, Day, Hour, Cloud)
+  | withdraw(u8)
+  | order(Column, Column, Day, Day)
+  | lose_power
+
+type Steps = List<Step> where it.size <= 30
+
+data ModelTile {
+  id: Text,
+  number: Int,
+  x: Int,
+  day: Int,
+  hour: Int,
+  cloud: Int,
+  is_withdrawn: Bool = false,
+}
+
+fn rank(way: [ModelTile]) -> (Int, Int, Int, Int, Int, Int) {
+  days = way.map(it => it.day).sorted()
+  hours = way.map(it => it.day * 24 + it.hour).sorted()
+  last = way.size - 1
+  (
+    days[last] - days[0],
+    -days[last],
+    hours[last] - hours[0],
+    -hours[last],
+    -hours.sum(),
+    -way.sum(it => it.number),
+  )
+}
+
+// Orders the squares from left,0 to right,0, and checks the answer.
+fn order_as_modeled(
+  client: TestClient,
+  tiles: [ModelTile],
+  left: Int,
+  right: Int,
+  from: Int,
+  to: Int,
+) -> Reply {
+  var ways: List<List<ModelTile>> = [[]], unavailable = List<Text>()
+  for x in left..=right {
+    usable = tiles.filter(
+      it => it.x == x and from <= it.day <= to and it.cloud <= 10 and not it.is_withdrawn
+    )
+    if usable.is_empty() {
+      unavailable.push("\{\"x\":{x},\"y\":0}")
+    } else {
+      ways = ways.flat_map(way => usable.map(tile => way + [tile]))
+    }
+  }
+
+  best = if ways[0].is_empty() { [] } else { ways.min_by(way => rank(way)) else [] }
+  outline = "[[{left}.000000,0.250000],[{right + 1}.000000,0.500000],[{left}.000000,0.750000]]"
+  made = order(client, outline, "0{from}", "0{to}")
+  expect made.json_at("outline") == outline and made.json_at("max_cloud") == "10.00"
+  expect made.text_at("from") == "2027-02-0{from}" and made.text_at("to") == "2027-02-0{to}"
+  expect tile_ids(made) == best.map(it => it.id)
+  expect made.json_at("unavailable") == "[{unavailable.join(",")}]"
+  days = best.map(it => "\"2027-02-0{it.day}\"").sorted()
+  expect made.json_at("window")
+    == if days.is_empty() { "null" } else { "\{\"from\":{days[0]},\"to\":{days[days.size - 1]}}" }
+  made
+}
+
+test "the server agrees with a plain list of tiles" (steps: Steps) with scenarios {
+  set_time_limit(5m)
+  with_server(() => {
+    (station, quinn) = (member("station", "station"), member("quinn", "quality"))
+    ann = member("ann", "customer")
+    var tiles = List<ModelTile>(), manifests = List<Reply>()
+    for step in steps + [:order(-1, 1, 1, 4)] {
+      match step {
+        :upload(x, day, hour, cloud) => {
+          (number, when) = (tiles.size, "0{day}T{hour.zero_pad(2)}:00")
+          id = send_tile(station, x, 0, when, "{cloud}", "picture {number}").text_at("id")
+          tiles.push(ModelTile { id, number, x, day, hour, cloud })
+        }
+        :withdraw(which) => if not tiles.is_empty() {
+          edit tile = tiles[which % tiles.size]
+          expect withdraw(quinn, tile.id).status() == 200
+          tile.is_withdrawn = true
+        }
+        :order(a, b, c, d) =>
+          manifests.push(order_as_modeled(ann, tiles, min(a, b), max(a, b), min(c, d), max(c, d)))
+        :lose_power => {
+          power_loss()
+          start([])
+        }
+      }
+    }
+
+    // Only the flags have changed since each manifest was made.
+    listed = ann.get("/manifests")
+    expect listed.int_at("manifests.size") == manifests.size
+    for at, made in manifests.reversed() {
+      shown = ann.get("/manifests/{made.text_at("id")}")
+      expect tile_ids(shown) == tile_ids(made)
+      for field in ["created_at", "outline", "from", "to", "max_cloud", "window", "unavailable"] {
+        expect shown.json_at(field) == made.json_at(field)
+      }
+
+      flags = tile_ids(made).map(id => tiles.any(it => it.id == id and it.is_withdrawn))
+      for i, flag in flags {
+        expect (shown.json_at("tiles.{i}.withdrawn") != "null") == flag
+      }
+
+      expect shown.int_at("withdrawn_count") == flags.count(it => it)
+      expect listed.int_at("manifests.{at}.withdrawn_count") == flags.count(it => it)
+    }
+  })
+}
