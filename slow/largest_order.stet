@@ -1,11 +1,18 @@
 // Orders 10,000 squares that have 1,000,000 tiles from the built server, and then one tile too
 // many. The uploads take minutes, so the gate doesn't run it. README.md says how to.
-import error
 import exec
 import tasks
-import /test/api { check, member, order, signed_in, start, upload }
+import web
+import /test/api { check, member, order, order_body, signed_in, start, upload }
 
 const field: List<(F64, F64)> = [(0.0, 0.0), (100.0, 0.0), (100.0, 100.0), (0.0, 100.0)]
+
+fn order_with_key(customer: web.Client, key: Str) -> web.Response {
+  body = order_body(field)
+  call = web.Request { method: "POST", headers: [("idempotency-key", key)], body: :json(body) }
+  :response(reply) = customer.send("/manifests", call) else panic("the order got no reply")
+  reply
+}
 
 fn main() {
   server = start()
@@ -22,10 +29,11 @@ fn main() {
     Console.print("The largest order took {Clock.monotonic() - began}.")
   }
 
+  first = order_with_key(customer, "first")
   _ = upload(station, 0, 0, "one too many")
-  _ = order(customer, field) catch error.Error { code: "too_many_tiles", .. } {
-    return check(exec.stop(server, :term, 60s) is :exited(0), "the server didn't stop cleanly")
-  }
-
-  panic("an order with too many tiles was accepted")
+  refused = order_with_key(customer, "second")
+  check(refused.status == 422 and refused.body.contains("too_many_tiles"), "it wasn't refused")
+  repeat = order_with_key(customer, "first")
+  check(repeat.status == 201 and repeat.body == first.body, "a repeat didn't get its manifest")
+  check(exec.stop(server, :term, 60s) is :exited(0), "the server didn't stop cleanly")
 }

@@ -141,13 +141,22 @@ fn create(caller: SignedIn<Text>, request: Request, order: Order) -> Response {
   draft = database.read(request, state => {
     _ = access.viewer_for(state, caller, :order)
     assembly.assemble(state, order.outline, terms)
-  })
+  }) catch error.Error(refusal) {
+    if refusal.code != "too_many_tiles" { fail refusal }
+
+    // The extra tiles may have come after this order was first answered. The write gives a repeat
+    // its receipt, and refuses any other.
+    return redeem(caller, request, database.write(request, caller, (_, _) => fail refusal))
+  }
 
   // A repeat under an idempotency key gets this response again, so it holds only the id. The reply
   // is made from the current flags.
   receipt =
     database.write(request, caller, (state, tx) => http.text(201, save(edit state, edit tx, draft)))
+  redeem(caller, request, receipt)
+}
 
+fn redeem(caller: SignedIn<Text>, request: Request, receipt: Response) -> Response {
   id = receipt.bytes()?.utf8() else panic("the receipt is an id")
   http.json_of(201, show(caller, request, id))
 }
