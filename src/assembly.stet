@@ -190,18 +190,6 @@ fn sort_out(squares: [Square], chosen: [Candidate?]) -> (List<Text>, List<Square
   var tiles = List<Text>(), unavailable = List<Square>()
   for i, square in squares {
     invariant tiles == ids_of(chosen[..i]) and unavailable == left_out(squares[..i], chosen[..i])
-    invariant tiles.size + unavailable.size == i
-    invariant every j in 0..i {
-      if chosen[j] is some(tile) { tiles.has(tile.id) } else { unavailable.has(squares[j]) }
-    }
-
-    invariant every id in tiles {
-      any j in 0..i { chosen[j] is some(tile) and tile.id == id }
-    }
-
-    invariant every other in unavailable {
-      any j in 0..i { chosen[j] is none and squares[j] == other }
-    }
 
     if chosen[i] is some(tile) { tiles.push(tile.id) } else { unavailable.push(square) }
   }

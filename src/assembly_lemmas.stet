@@ -67,16 +67,12 @@ proof fn promises_are_kept(state: State, steps: Steps, windows: Windows?) {
   claim promises.has_newest_tiles(state, manifest)
 
   each_square_is_listed_once(state, steps)
-  chosen_agree(state, steps)
   if windows is some(best) {
-    tiles_are_inside(state, steps, best)
     tightest_in_archive(state, steps, best)
     tightest_dates_are_used(state, manifest)
     newest_in_archive(state, steps, best)
   } else {
-    prove manifest.tiles.size == 0 by {
-      prove if manifest.tiles.size > 0 { manifest.tiles.has(manifest.tiles[0]) }
-    }
+    prove manifest.tiles.size == 0
   }
 }
 
@@ -119,8 +115,6 @@ proof fn tightest_in_archive(state: State, steps: Steps, windows: Windows) {
   } by {
     stand_ins_serve(state, steps, windows.days, rival)
   }
-
-  prove promises.is_tightest_span(state, steps.manifest, windows.days, windows.span)
 }
 
 proof fn each_square_is_listed_once(state: State, steps: Steps) {
@@ -131,27 +125,13 @@ proof fn each_square_is_listed_once(state: State, steps: Steps) {
 
   claim promises.lists_each_square_once(state, steps.manifest)
 
-  chosen_agree(state, steps)
   prove every square: Square {
     steps.manifest.tiles.count(id => square_of(state, id) == square)
         + steps.manifest.unavailable.count(it => it == square)
       == if steps.squares.has(square) { 1 } else { 0 }
   } by {
     counts_add_up(state, steps.squares, steps.chosen, square)
-    ordered_are_distinct(steps.squares, square)
   }
-}
-
-// A candidate and its row in the archive say the same.
-spec fn agrees(state: State, tile: Candidate, square: Square, terms: Terms) -> Bool {
-  square_of(state, tile.id) == square
-    and time_of(state, tile.id) == tile.taken_at.micros()
-    and is_usable(state, tile.id, terms) == is_acceptable(terms, tile)
-}
-
-proof fn candidates_agree(state: State, candidates: [Candidate], square: Square, terms: Terms) {
-  require are_genuine(candidates, state, square)
-  claim every tile in candidates { agrees(state, tile, square, terms) }
 }
 
 proof fn usable_is_found(state: State, steps: Steps, i: Int, id: Text) {
@@ -161,20 +141,6 @@ proof fn usable_is_found(state: State, steps: Steps, i: Int, id: Text) {
     tile.id == id
       and is_acceptable(steps.manifest.terms, tile)
       and tile.taken_at.micros() == time_of(state, id)
-  }
-
-  candidates_agree(state, steps.found[i], steps.squares[i], steps.manifest.terms)
-}
-
-proof fn chosen_agree(state: State, steps: Steps) {
-  require were_taken(state, steps)
-  claim every i in 0..steps.squares.size {
-    if steps.chosen[i] is some(tile) {
-      agrees(state, tile, steps.squares[i], steps.manifest.terms)
-        and is_usable(state, tile.id, steps.manifest.terms)
-    }
-  } by {
-    candidates_agree(state, steps.found[i], steps.squares[i], steps.manifest.terms)
   }
 }
 
@@ -188,8 +154,6 @@ proof fn unavailable_has_no_tile(state: State, steps: Steps, id: Text) {
     if is_usable(state, id, steps.manifest.terms) and square_of(state, id) == steps.squares[i] {
       steps.chosen[i] is not none
     }
-  } by {
-    usable_is_found(state, steps, i, id)
   }
 }
 
@@ -224,19 +188,7 @@ proof fn stand_in_serves(state: State, steps: Steps, days: Window, span: Window,
   require 0 <= i < steps.squares.size and steps.chosen[i] is not none
   claim has_candidate_within(steps.found[i], steps.manifest.terms, days, span)
 
-  chosen_agree(state, steps)
-  if steps.chosen[i] is some(chosen) {
-    prove steps.manifest.tiles.has(chosen.id)
-    prove every id: Text {
-      if promises.can_stand_in(state, id, chosen.id, steps.manifest.terms)
-          and promises.is_on(state, id, days)
-          and promises.is_during(state, id, span) {
-        has_candidate_within(steps.found[i], steps.manifest.terms, days, span)
-      }
-    } by {
-      usable_is_found(state, steps, i, id)
-    }
-  }
+  if steps.chosen[i] is some(chosen) { prove steps.manifest.tiles.has(chosen.id) }
 }
 
 proof fn stand_ins_serve_days(state: State, steps: Steps, days: Window) {
@@ -253,8 +205,6 @@ proof fn tiles_are_inside(state: State, steps: Steps, windows: Windows) {
       and promises.is_on(state, id, windows.days)
       and promises.is_during(state, id, windows.span)
   }
-
-  chosen_agree(state, steps)
 }
 
 // If no tile were on the first date or the last, the others would serve without it.
@@ -303,8 +253,6 @@ proof fn newest_of_square(state: State, steps: Steps, windows: Windows, i: Int) 
 
   claim if steps.chosen[i] is some(tile) { promises.is_newest(state, steps.manifest, tile.id) }
 
-  chosen_agree(state, steps)
-  tiles_are_inside(state, steps, windows)
   if steps.chosen[i] is some(tile) {
     prove every id: Text {
       if promises.can_stand_in(state, id, tile.id, steps.manifest.terms)
@@ -314,7 +262,6 @@ proof fn newest_of_square(state: State, steps: Steps, windows: Windows, i: Int) 
       }
     } by {
       usable_is_found(state, steps, i, id)
-      prove promises.is_on(state, id, windows.days) and promises.is_during(state, id, windows.span)
     }
   }
 }
@@ -333,11 +280,4 @@ proof fn counts_add_up(state: State, squares: [Square], chosen: [Candidate?], sq
   if squares.size > 0 {
     counts_add_up(state, squares[..squares.size - 1], chosen[..chosen.size - 1], square)
   }
-}
-
-proof fn ordered_are_distinct(squares: [Square], square: Square) {
-  require outline.is_in_order(squares)
-  claim squares.count(it => it == square) == if squares.has(square) { 1 } else { 0 }
-
-  if squares.size > 0 { ordered_are_distinct(squares[..squares.size - 1], square) }
 }

@@ -270,10 +270,6 @@ fn add_row(edit squares: List<Square>, y: Int, spans: [Span]) {
         == ((old squares).has(square) or (square.y == y and has_column(spans[..at], square.x)))
     }
 
-    invariant every x: GridIndex {
-      if at < spans.size and spans[at].first <= x < next_x { has_column(spans[..at], x) }
-    }
-
     next_x = max(next_x, span.first)
     while next_x < span.past {
       invariant every square: Square {

@@ -46,11 +46,6 @@ proof fn gets_past(edge: Edge, x: Int, floor: Int, ceiling: Int) {
   lead_upward(edge, x, ceiling, high)
 }
 
-proof fn lead_rightward(edge: Edge, left: Int, right: Int, y: Int) {
-  require edge.start.y != edge.end.y and left < right
-  claim lead(edge, left, y) > lead(edge, right, y)
-}
-
 // Between two heights, some of the edge's line is inside column x.
 spec fn reaches_column(edge: Edge, x: Int, low: Int, high: Int) -> Bool {
   (lead(edge, (x + 1) * side, low) < 0 or lead(edge, (x + 1) * side, high) < 0)
@@ -68,8 +63,6 @@ proof fn passes_between_ends(edge: Edge, x: Int, y: Int) {
 
   gets_past(edge, x * side, y * side, (y + 1) * side)
   gets_past(edge, (x + 1) * side, y * side, (y + 1) * side)
-  lead_rightward(edge, x * side, (x + 1) * side, y * side)
-  lead_rightward(edge, x * side, (x + 1) * side, (y + 1) * side)
 }
 
 // A level edge inside a row passes through the squares between its ends.
@@ -79,13 +72,9 @@ proof fn passes_level(edge: Edge, x: Int, y: Int) {
   claim passes_through(edge, x, y)
     == (min(edge.start.x, edge.end.x) < (x + 1) * side and max(edge.start.x, edge.end.x) > x * side)
 
+  // At the square's top, the lead's sign depends only on which way the edge runs.
   spec run = edge.end.x - edge.start.x
-  prove lead(edge, x * side, y * side) == run * (edge.start.y - y * side)
   prove lead(edge, x * side, (y + 1) * side) == -run * ((y + 1) * side - edge.start.y)
-  prove (lead(edge, x * side, y * side) > 0) == (run > 0)
-  prove (lead(edge, x * side, y * side) < 0) == (run < 0)
-  prove (lead(edge, x * side, (y + 1) * side) < 0) == (run > 0)
-  prove (lead(edge, x * side, (y + 1) * side) > 0) == (run < 0)
 }
 
 // If an edge crosses a square's middle line within the square, it passes through the square.
@@ -100,12 +89,8 @@ proof fn crosses_outside(edge: Edge, x: Int, y: Int) {
     or (lead(edge, (x + 1) * side, middle) < 0) == passes_left_of(edge, x, y)
 
   passes_between_ends(edge, x, y)
-  lead_rightward(edge, x * side, x * side + side / 2, middle)
-  lead_rightward(edge, x * side + side / 2, (x + 1) * side, middle)
   lead_upward(edge, x * side, low, middle)
   lead_upward(edge, x * side, middle, high)
-  lead_upward(edge, (x + 1) * side, low, middle)
-  lead_upward(edge, (x + 1) * side, middle, high)
 }
 
 // A corner that's repeated makes an edge of no length, which changes nothing.
@@ -113,22 +98,8 @@ proof fn repeats_are_harmless(edges: [Edge], x: Int, y: Int) {
   claim is_under(edges.filter(edge => edge.start != edge.end), x, y) == is_under(edges, x, y)
 }
 
+// A field overlaps nothing above its highest corner or below its lowest.
 proof fn stays_within_rows(corners: [Corner], square: Square, first_row: Int, past_row: Int) {
   require every corner in corners { first_row * side <= corner.1.units <= past_row * side }
   claim if overlaps(corners, square) { first_row <= square.y < past_row }
-
-  prove every edge in ring(corners) {
-    first_row * side <= edge.start.y <= past_row * side
-      and first_row * side <= edge.end.y <= past_row * side
-  }
-
-  if square.y < first_row or square.y >= past_row {
-    row_is_empty(ring(corners), square.x, square.y)
-  }
-}
-
-proof fn row_is_empty(edges: [Edge], x: Int, y: Int) {
-  require (every edge in edges { min(edge.start.y, edge.end.y) >= (y + 1) * side })
-    or every edge in edges { max(edge.start.y, edge.end.y) <= y * side }
-  claim not is_under(edges, x, y)
 }
