@@ -75,6 +75,8 @@ fn view(state: State, id: Str, saved: Saved) -> ManifestView {
 }
 
 fn show(caller: SignedIn<Text>, request: Request, id: Str) -> ManifestView {
+  claim if succeeds { view_own(_, caller, id) returned result }
+
   database.read(request, state => view_own(state, caller, id))
 }
 
@@ -84,8 +86,12 @@ fn view_own(state: State, caller: SignedIn<Text>, id: Str) -> ManifestView {
     shown_id == id and state.manifests.row((caller.id, id)) == Private(caller.id, saved)
   }
 
-  // A former customer gets nothing.
-  claim if succeeds { state.roles.row(caller.id) == :customer }
+  claim if succeeds { view returned result }
+
+  // A customer is never refused their own manifest, and a former customer always is.
+  claim succeeds
+    == (state.roles.row(caller.id) == :customer
+      and state.manifests.row((caller.id, id))?.owner == caller.id)
 
   viewer = access.viewer_for(state, caller, :order)
   view(state, id, access.manifest(state, viewer, id))
@@ -197,7 +203,8 @@ fn summary(state: State, id: Str, saved: Saved) -> Summary {
   // A list has no other flag, so it counts each tile that's withdrawn, and no other.
   claim result.withdrawn_count
     == saved.manifest.tiles.count(it => state.withdrawals.row(it) is not none)
-  claim result.id == id and result.window == saved.manifest.window
+  claim result.id == id and result.created_at == saved.created_at
+  claim result.window == saved.manifest.window
   claim result.tile_count == saved.manifest.tiles.size
   claim result.unavailable_count == saved.manifest.unavailable.size
 
@@ -214,6 +221,14 @@ fn summary(state: State, id: Str, saved: Saved) -> Summary {
 
 // Lists the caller's manifests, newest first.
 fn list(caller: SignedIn<Text>, request: Request, wanted: Wanted) -> ManifestPage {
+  // It only sums up the caller's own manifests, and only while they're a customer.
+  claim before summary(seen, _, saved) {
+    seen.roles.row(caller.id) == :customer
+      and any access.read_manifest(_, stored) returned some(opened) {
+        stored.owner == caller.id and identical(opened, saved)
+      }
+  }
+
   database.read(request, state => {
     viewer = access.viewer_for(state, caller, :order)
     rows = state.manifests.all().under(viewer.customer()).reversed()

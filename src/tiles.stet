@@ -120,6 +120,13 @@ fn show(caller: SignedIn<Text>, request: Request, id: Str) -> TileView {
 }
 
 fn download(caller: SignedIn<Text>, edit out: http.Stream, request: Request, id: Str) {
+  // It sends no file but the image of the tile that this caller was allowed.
+  claim before attachments.send(_, _, file) {
+    any tile_to_download(_, asker, asked_id) returned allowed {
+      asker.id == caller.id and asked_id == id and file == allowed.image
+    }
+  }
+
   tile = database.read(request, state => tile_to_download(state, caller, id))
   folder = database.upload_folder()
   attachments.send(request, folder, tile.image, "application/octet-stream", "{id}.tile", edit out)
