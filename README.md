@@ -72,24 +72,56 @@ gets the same manifest.
   take about 600 MB of memory.
 
 ## What's proved, and what's tested
-Proved, for every order that gets an answer:
-- No square is listed twice. That they're just the squares that the outline overlaps is only tested,
-  by examples and against a model that clips the outline to each square.
-- No tile is chosen that's withdrawn, too cloudy or outside the order's dates.
-- Of the tiles that were found for a square, it gets exactly one, or is unavailable because none is
-  acceptable. No narrower window of dates serves the same squares, and none as narrow is newer. The
-  same holds for the span of time within those dates. Finding a square's tiles in the archive, and
-  copying the window into the manifest, are only tested.
-- A manifest is shown with its own tiles, and just the withdrawn ones are flagged. The counts of
-  them are only tested.
+The proofs trust the library's store, its indexes and its sign-in.
 
-Proved of every route, trusting the library's sign-in and store, and also checked at each change:
+**Proved of every order that gets an answer,** against the whole archive as it was when the order was
+assembled (src/promises.stet):
+- Each square that the outline overlaps is listed once, with a tile of that square or as unavailable,
+  and no other square is. Here "overlaps" means that an edge passes through the square's inside, or
+  that the outline goes around its center (src/overlap.stet). That this is the same as sharing some
+  area is only tested, against two models that clip the outline. One is exact, and meets slivers of a
+  millionth and the grid's edges.
+- No tile is withdrawn, too cloudy or outside the order's dates, and a square is unavailable only if
+  the archive has no such tile for it.
+- The window runs from the earliest tile's date to the latest's. No narrower window of dates serves
+  the same squares, and none as narrow is newer. The same holds for the span of time within those
+  dates.
+- Within that span each square gets its newest tile, and then the one with the greatest id. That the
+  last upload has the greatest id is only tested, through restarts and a clock that steps back.
+
+These proofs don't say which orders are refused. That's only tested: bad outlines against the exact
+model, and the limits on corners, squares and tiles at their edges.
+
+**Proved of saving and showing:**
+- The manifest that an order saves was assembled from the outline and terms that were sent. It's
+  assembled again only if one of its tiles was withdrawn meanwhile. That the reply is this manifest
+  is only tested, as are repeats under an idempotency key.
+- A manifest is shown as it was saved, with each tile's own label. Just the withdrawn tiles are
+  flagged, and `withdrawn_count` is their number, in a list too. Which manifests are on a list's
+  page is only tested.
+- A saved manifest is shown or listed only to its customer, and only while they are one.
+- Someone else's manifest makes no difference to what `GET /manifests/:id` shows or how it refuses,
+  timing aside. For the other routes that's only tested, by comparing replies with and without one.
+- A download is the image of the tile that was asked for. Any member with a role is allowed it, but
+  only quality staff if it's withdrawn. Sending its bytes is only tested.
+
+**Proved of every route,** and also checked at each change:
 - Only an admin gives a role, only a station adds a tile, and only quality staff withdraw one.
 - A new manifest has no withdrawn tile, even if the order raced a withdrawal.
 - A tile, a withdrawal or a manifest never changes, and only its customer can delete a manifest.
 
-It's also proved that a saved manifest can be read only for its customer.
+**Checked at each change,** but not proved: the quota.
 
-The quota is checked at each change. The rest is only tested: which roles may read tiles, how
-requests and replies are read and written, races, and that crashes and disk faults lose nothing that
-was acknowledged. test/run.stet runs the largest image, field and outline through the built server.
+**Only tested:** how requests and replies are read and written, the roles that the other routes ask
+for, the limits on an upload, what goes when an account is deleted, races, and that crashes and disk
+faults lose nothing that was acknowledged. The whole server is also compared with a plain list of
+tiles, over generated uploads, withdrawals, orders and power losses.
+
+test/run.stet runs the largest image, field and outline through the built server. The gate leaves out
+the order with 1,000,000 tiles, and its repeat once there are more, which take about five minutes and
+5 GB of disk:
+```sh
+stet build
+PROGRAM=$PWD/tmp/main DATA=$(mktemp -d) PORT=8099 URL=http://127.0.0.1:8099 \
+  stet run slow/largest_order.stet
+```
