@@ -254,6 +254,7 @@ proof fn newest_of_square(state: State, steps: Steps, windows: Windows, i: Int) 
   claim if steps.chosen[i] is some(tile) { promises.is_newest(state, steps.manifest, tile.id) }
 
   if steps.chosen[i] is some(tile) {
+    // Each stand-in in the archive was a candidate, so the picker has compared it with this tile.
     prove every id: Text {
       if promises.can_stand_in(state, id, tile.id, steps.manifest.terms)
           and promises.is_by_latest(state, steps.manifest, id)
