@@ -14,7 +14,7 @@ pub data Manifest is Json { id: Text, tiles: List<Tile>, unavailable: List<Squar
 const password = "a long password"
 
 // Starts the server, and waits until it says that it's ready.
-pub fn start() -> exec.Child {
+pub fn start(more_settings: List<exec.EnvVar> = []) -> exec.Child {
   program = settings.program("PROGRAM") else panic("PROGRAM isn't set")
   options = exec.Start {
     output: :pipe,
@@ -22,7 +22,7 @@ pub fn start() -> exec.Child {
     settings: [
       exec.EnvVar { name: "ADMIN_NAME", value: "boss" },
       exec.EnvVar { name: "ADMIN_PASSWORD", value: "a long password" },
-    ],
+    ] + more_settings,
   }
 
   :started(server) = exec.start(program, options) else panic("the server didn't start")
