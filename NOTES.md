@@ -28,6 +28,8 @@
 - A member has one role at a time. Being an admin isn't a role, and only lets one give roles.
 - A station's tiles stay when its account is deleted.
 - Withdrawing a tile again changes nothing, so the first time and reason stand.
+- When the archive has filled the server's memory, uploads and orders get 507. A small reserve keeps
+  withdrawals, changes of role and deletions working.
 - A member who is no longer a customer can't reach their manifests until they're one again.
   Deleting an account deletes its manifests.
 - An order that's repeated under an idempotency key gets 404 if its manifest has been deleted.

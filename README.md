@@ -117,9 +117,9 @@ for, the limits on an upload, what goes when an account is deleted, races, and t
 faults lose nothing that was acknowledged. The whole server is also compared with a plain list of
 tiles, over generated uploads, withdrawals, orders and power losses.
 
-test/run.stet runs the largest image, field and outline through the built server. The gate leaves out
-the order with 1,000,000 tiles, and its repeat once there are more, which take about five minutes and
-5 GB of disk:
+test/run.stet runs the largest image, field and outline through the built server, and
+test/full_archive.stet fills its memory. The gate leaves out the order with 1,000,000 tiles, and its
+repeat once there are more, which take about five minutes and 5 GB of disk:
 ```sh
 stet build
 PROGRAM=$PWD/tmp/main DATA=$(mktemp -d) PORT=8099 URL=http://127.0.0.1:8099 \

@@ -172,6 +172,7 @@ fn withdraw(caller: SignedIn<Text>, request: Request, id: Str, new: NewWithdrawa
     _ = access.writer_for(state, tx, :withdraw)
     if not state.tiles.has(id) { fail error.not_found() }
     if not state.withdrawals.has(id) {
+      tx.allow_when_full()  // A bad tile has to be stopped even when there's no room for new ones.
       state.withdrawals.insert(id, Withdrawal { at: tx.now, by: tx.user_id, reason: new.reason })
     }
 
