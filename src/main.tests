@@ -50,6 +50,12 @@ test "only an admin gives a role, and only a known one to a known member" with s
   })
 }
 
+test "a member who joined under an email address can be given a role" with scenarios {
+  with_server(() => {
+    expect order(member("ann@example.com", "customer")).status() == 201
+  })
+}
+
 // `when` is a day and a time in February 2027, such as "03T14:00".
 fn send_tile(station: TestClient, x: Int, y: Int, when: Str, cloud: Str, image: Str) -> Reply {
   path = "/tiles?x={x}&y={y}&taken_at=2027-02-{when}:00Z&cloud={cloud}"
