@@ -56,6 +56,31 @@ test "a member who joined under an email address can be given a role" with scena
   })
 }
 
+const name_parts: List<Text> = [
+  "ann", "@example.com", "@", "Ñandú", "İ", "ß", " ", ".", "/", "%2F", "+", ";", "?", "#",
+]
+
+type NamePart = Int where 0 <= it < 14
+type NameParts = List<NamePart> where it.size <= 4
+
+test "whoever can join can be given a role, and lose it" (parts: NameParts) with scenarios {
+  with_server(() => {
+    name = parts.map(it => name_parts[it]).join("")
+    login = json.object().put("name", name).put("password", "a long password").finish()
+    joined = anonymous().post("/join", login)
+    if joined.status() == 400 {
+      expect joined.text_at("error") == "bad_name"
+      return
+    }
+
+    (boss, newcomer) = (log_in("boss"), as_user("newcomer").with_login(joined))
+    for role in [`"station"`, `null`] {
+      given = boss.put("/members/{name.percent_encode()}/role", `{"role":` + role + "}")
+      expect given.status() == 204 and newcomer.get("/me").json_at("role") == role
+    }
+  })
+}
+
 // `when` is a day and a time in February 2027, such as "03T14:00".
 fn send_tile(station: TestClient, x: Int, y: Int, when: Str, cloud: Str, image: Str) -> Reply {
   path = "/tiles?x={x}&y={y}&taken_at=2027-02-{when}:00Z&cloud={cloud}"
