@@ -12,7 +12,9 @@
   quality staff can download it, and others get 410, so that a customer who saved a manifest earlier
   doesn't use a bad picture unawares. A withdrawal can't be undone.
 - **Who may order?** The spec has no billing or sign-up. Here anyone can join, but can do nothing
-  until an admin gives them a role. A customer may then order any area.
+  until an admin gives them a role. A customer may then order any area. A name goes to whoever asks
+  first, even if it's an email address or a leaver's old name, so an admin should hear from the
+  person that they've joined before giving it a role.
 
 ## Rules that must always hold
 1. Every square that overlaps my field is in my manifest once, and no other square is.

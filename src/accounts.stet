@@ -54,7 +54,8 @@ data NewRole is Json { role: Role?? }
 fn set_role(admin: Staff<Text>, request: Request, name: Str, new: NewRole) -> Response {
   wanted = error.check_field("role", new.role, "is needed")
   database.write(request, admin, (state, tx) => {
-    member = error.found(tx.members.by_name(name))
+    // No name is confirmed here, so an email address is a name like any other.
+    member = error.found(tx.members.any_by_name(name))
     match wanted {
       some(role) => state.roles.put(member.id, role)
       none => state.roles.remove(member.id)
