@@ -1,5 +1,6 @@
 import json
 import random
+import tasks
 import server/attachments
 import ./state { Tile, Withdrawal }
 
@@ -76,4 +77,29 @@ test "the index finds the same tiles as a scan of the whole archive" (seed: u32)
   manifest = order(state, "2027-02-03", "2027-02-05")
   expect manifest.tiles == picker.choose(manifest.terms, scanned).tiles.filter_map(it => it?.id)
   expect manifest.tiles.size + manifest.unavailable.size == 2
+}
+
+// A request may use 256 MiB. These tests have a 64th of that, and a 64th of the most tiles.
+const scaled_memory = (256 << 20) / 64
+const scaled_tiles = 1_000_000 / 64
+
+// Its id is as long as a real one.
+fn add_numbered_tile(edit state: State, number: Int, x: Int, second: Int) {
+  add_tile(edit state, number.zero_pad(32), x, 0, "{Moment.from_seconds(second)}")
+}
+
+// Orders a row of squares from 0,0, on any day of 1970.
+fn order_in_scaled_memory(state: State, width: Int) -> Manifest {
+  corners = json.decode<List<Corner>>("[[0,0],[{width},0],[{width},1],[0,1]]")
+  terms = Terms { from: Date.from_day_number(0), to: Date.from_day_number(364), max_cloud: 0 }
+  tasks.isolated(
+    limits: tasks.Limits { memory: scaled_memory },
+    () => assemble(state, corners, terms),
+  )
+}
+
+test "an order fits in a request's memory when all of its tiles are of one square" {
+  var state = State {}
+  for i in 0..scaled_tiles { add_numbered_tile(edit state, i, 0, second: i) }
+  expect order_in_scaled_memory(state, 1).tiles == [(scaled_tiles - 1).zero_pad(32)]
 }
