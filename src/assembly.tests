@@ -103,3 +103,22 @@ test "an order fits in a request's memory when all of its tiles are of one squar
   for i in 0..scaled_tiles { add_numbered_tile(edit state, i, 0, second: i) }
   expect order_in_scaled_memory(state, 1).tiles == [(scaled_tiles - 1).zero_pad(32)]
 }
+
+// The tiles crowd into some squares and instants. Two more squares may have a tile each, before and
+// after all the others, so that the span has to take in every one.
+test "an order fits in a request's memory, however its tiles lie" {
+  set_time_limit(120s)
+  (squares, instants) = (each(1, 2, 3, 10_000 / 64 - 2), each(1, 100, scaled_tiles))
+  var state = State {}, width = squares
+  for i in 2..scaled_tiles {
+    add_numbered_tile(edit state, i, i % squares, second: i % instants + 1)
+  }
+
+  if each(false, true) {
+    add_numbered_tile(edit state, 0, squares, second: 0)
+    add_numbered_tile(edit state, 1, squares + 1, second: instants + 1)
+    width += 2
+  }
+
+  expect order_in_scaled_memory(state, width).tiles.size == width
+}
