@@ -90,7 +90,8 @@ assembled (src/promises.stet):
   last upload has the greatest id is only tested, through restarts and a clock that steps back.
 
 These proofs don't say which orders are refused. That's only tested: bad outlines against the exact
-model, and the limits on corners, squares and tiles at their edges.
+model, the limits on corners, squares and tiles at their edges, and that an order within them fits
+in a request's memory.
 
 **Proved of saving and showing:**
 - The manifest that an order saves was assembled from the outline and terms that were sent. It's

@@ -139,13 +139,25 @@ fn candidates_in(state: State, square: Square, terms: Terms) -> List<Candidate> 
   claim are_complete(result, state, square, terms)
 
   (start, end) = key_range(square, terms)
-  rows = state.tiles.all_by(it => it.place).from(start).before(end).to_list()
-  rows.map(((id, tile)) => Candidate {
-    id,
-    taken_at: tile.label.taken_at,
-    cloud: tile.label.cloud,
-    is_withdrawn: state.withdrawals.has(id),
-  })
+
+  // Whole tiles are read one at a time, since a list of them might not fit in a request's memory.
+  var candidates = List<Candidate>()
+  for row in state.tiles.all_by(it => it.place).from(start).before(end) {
+    invariant are_genuine(candidates, state, square)
+    invariant every other: Text {
+      if state.tiles.row(other) is some(tile)
+          and tile.label.square == square
+          and is_in_dates(tile.label, terms) {
+        _rest.rows_left().has(other) or any candidate in candidates { candidate.id == other }
+      }
+    }
+
+    (id, label) = (row.key(), row.value().label)
+    is_withdrawn = state.withdrawals.has(id)
+    candidates.push(Candidate { id, taken_at: label.taken_at, cloud: label.cloud, is_withdrawn })
+  }
+
+  candidates
 }
 
 spec fn ids_of(chosen: [Candidate?]) -> [Text] {
