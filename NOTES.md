@@ -11,6 +11,19 @@
 - **May a withdrawn tile still be downloaded?** The spec only says that it's flagged. Here only
   quality staff can download it, and others get 410, so that a customer who saved a manifest earlier
   doesn't use a bad picture unawares. A withdrawal can't be undone.
+- **Does a withdrawal cover the same picture under another label?** Here it doesn't. If two stations
+  send the same bytes with 5% and 5.01% cloud, those are two tiles. When staff withdraw one, the next
+  order may get the other, unflagged, so they have to look for its `sha256` in the square's list.
+  Withdrawing by picture would stop that, but would also take every tile that happens to have the
+  same bytes, such as a blank one.
+- **May a new manifest start out flagged?** Here it may not. If a chosen tile is withdrawn while its
+  order is being assembled, the order is assembled again, and all other writes wait. One of the
+  largest holds them up for most of a second, and several hold them up in turn. If it needs more than
+  a second it gets 422, and can be sent again. Saving it with the flag would hold up nobody.
+- **How large may an order be, and how many may run at once?** The spec sets no limits. The
+  1,000,000 tiles that are allowed here include cloudy and withdrawn ones, so the largest field can
+  only look through 100 passes. A customer's orders have no rate limit, and dozens of the largest at
+  once can keep other customers' orders waiting for seconds.
 - **Who may order?** The spec has no billing or sign-up. Here anyone can join, but can do nothing
   until an admin gives them a role. A customer may then order any area. A name goes to whoever asks
   first, even if it's an email address or a leaver's old name, so an admin should hear from the
@@ -35,5 +48,9 @@
 - A member who is no longer a customer can't reach their manifests until they're one again.
   Deleting an account deletes its manifests.
 - An order that's repeated under an idempotency key gets 404 if its manifest has been deleted.
-- If a chosen tile is withdrawn while its order is being assembled, the order is assembled again.
-  That has about a second, so one of the very largest orders may get 422, and can be sent again.
+- An upload that's repeated under an idempotency key gets its first reply, even if the tile has since
+  been withdrawn or the station has lost its role.
+- Sending a tile again doesn't mend an image that the disk has lost. That takes a backup.
+- A corner that repeats the one before it counts toward the quota, but not toward an order's 1,000.
+- A list starts from its first page if it doesn't recognize the cursor.
+- The last admin may delete their account. To get another, restart with a new `ADMIN_NAME`.
