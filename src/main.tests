@@ -266,6 +266,21 @@ test "a withdrawn tile is flagged in every manifest that used it, and isn't used
   })
 }
 
+test "a withdrawn picture doesn't come back under another label" with scenarios {
+  with_server(() => {
+    (north, south) = (member("north", "station"), member("south", "station"))
+    (ann, quinn) = (member("ann", "customer"), member("quinn", "quality"))
+    good = send_tile(north, 0, 0, "03T14:00", "3", "good").text_at("id")
+    expect send_tile(north, 0, 0, "05T14:00", "5", "striped").status() == 201
+    expect send_tile(south, 0, 0, "05T14:00", "5.01", "striped").status() == 201
+    expect withdraw(quinn, order(ann).text_at("tiles.0.id"), "striped").status() == 200
+
+    again = order(ann)
+    expect ann.get(again.text_at("tiles.0.url")).body == "good"
+    expect tile_ids(again) == [good]
+  })
+}
+
 test "the longest outline may be written with indentation" with scenarios {
   with_server(() => {
     corners = List.filled_by(999, i => "{" ".repeat(100)}[0.{i.zero_pad(3)},0.{5 + i % 2}]")
