@@ -56,14 +56,14 @@ pub fn assemble(state: State, corners: [Corner], terms: Terms) -> Manifest {
 // Returns the draft, or assembles its order again if one of its tiles has since been withdrawn.
 pub fn without_withdrawn(state: State, draft: Manifest) -> Manifest {
   claim if succeeds {
-    every id in result.tiles { state.withdrawals.row(id) is none }
+    every id in result.tiles { state.withdrawal_of(id) is none }
   }
 
   claim if succeeds {
     result.outline == draft.outline and result.terms == draft.terms
   }
 
-  claim if every id in draft.tiles { state.withdrawals.row(id) is none } {
+  claim if every id in draft.tiles { state.withdrawal_of(id) is none } {
     succeeds and result == draft
   } else {
     fails or promises.are_kept(state, result)
@@ -95,7 +95,7 @@ spec fn are_genuine(candidates: [Candidate], state: State, square: Square) -> Bo
       and tile.label.square == square
       and candidate.taken_at == tile.label.taken_at
       and candidate.cloud == tile.label.cloud
-      and candidate.is_withdrawn == (state.withdrawals.row(candidate.id) is not none)
+      and candidate.is_withdrawn == (state.withdrawal_of(candidate.id) is not none)
   }
 }
 

@@ -43,12 +43,12 @@ fn view(state: State, id: Str, saved: Saved) -> ManifestView {
   claim result.tiles.size == saved.manifest.tiles.size
   claim every i, tile in result.tiles {
     tile.id == saved.manifest.tiles[i]
-      and (tile.withdrawn is not none) == (state.withdrawals.row(tile.id) is not none)
+      and (tile.withdrawn is not none) == (state.withdrawal_of(tile.id) is not none)
   }
 
   claim every i, tile in result.tiles { tiles.shows(tile, state, saved.manifest.tiles[i]) }
   claim result.withdrawn_count
-    == saved.manifest.tiles.count(it => state.withdrawals.row(it) is not none)
+    == saved.manifest.tiles.count(it => state.withdrawal_of(it) is not none)
 
   // The rest is just as it was saved.
   claim result.id == id and result.created_at == saved.created_at
@@ -202,7 +202,7 @@ ManifestPage is Json { writes_null = true }
 fn summary(state: State, id: Str, saved: Saved) -> Summary {
   // A list has no other flag, so it counts each tile that's withdrawn, and no other.
   claim result.withdrawn_count
-    == saved.manifest.tiles.count(it => state.withdrawals.row(it) is not none)
+    == saved.manifest.tiles.count(it => state.withdrawal_of(it) is not none)
   claim result.id == id and result.created_at == saved.created_at
   claim result.window == saved.manifest.window
   claim result.tile_count == saved.manifest.tiles.size

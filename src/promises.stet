@@ -29,7 +29,7 @@ pub spec fn day_of(state: State, id: Text) -> Int {
 
 pub spec fn is_usable(state: State, id: Text, terms: Terms) -> Bool {
   state.tiles.row(id) is some(tile)
-    and state.withdrawals.row(id) is none
+    and state.withdrawal_of(id) is none
     and tile.label.cloud <= terms.max_cloud
     and terms.from.start_of_day() <= tile.label.taken_at < terms.to.start_of_day() + 24h
 }

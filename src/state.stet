@@ -84,8 +84,11 @@ pub fn State.find_copy(self, label: Label, sha256: Str) -> Text? {
   none
 }
 
+// What every claim means by a tile's withdrawal.
+pub spec fn State.withdrawal_of(self, id: Text) -> Withdrawal? { @withdrawals.row(id) }
+
 pub fn State.withdrawn_count(self, manifest: Manifest) -> Size {
-  claim result == manifest.tiles.count(id => @withdrawals.row(id) is not none)
+  claim result == manifest.tiles.count(id => @withdrawal_of(id) is not none)
 
   manifest.tiles.count(id => @withdrawals.has(id))
 }

@@ -4,6 +4,7 @@ import json { Json }
 import server/attachments
 import server/http { Request, Response, SignedIn }
 import server/rules
+import server/saved_state { Tx }
 import server/verbs { Verbs }
 import ./access
 import ./labels { CloudCover, GridIndex, Label, Square }
@@ -54,8 +55,8 @@ pub spec fn shows(shown: TileView, state: State, id: Text) -> Bool {
     and (shown.taken_at == tile.label.taken_at and shown.cloud == tile.label.cloud)
     and (shown.bytes == tile.image.blob.size and shown.sha256 == tile.image.sha256)
     and shown.url == "/tiles/{id}/image"
-    and shown.withdrawn?.at == state.withdrawals.row(id)?.at
-    and shown.withdrawn?.reason == state.withdrawals.row(id)?.reason
+    and shown.withdrawn?.at == state.withdrawal_of(id)?.at
+    and shown.withdrawn?.reason == state.withdrawal_of(id)?.reason
 }
 
 pub fn view(state: State, id: Str) -> TileView? {
@@ -138,7 +139,7 @@ fn tile_to_download(state: State, caller: SignedIn<Text>, id: Str) -> Tile {
   claim succeeds
     == (state.tiles.row(id) is not none
       and state.roles.row(caller.id) is some(role)
-      and (role is :quality or state.withdrawals.row(id) is none))
+      and (role is :quality or state.withdrawal_of(id) is none))
 
   viewer = access.viewer_for(state, caller, :get_tile)
   if state.withdrawals.has(id) and not viewer.may(:get_withdrawn_image) {
@@ -166,16 +167,19 @@ fn list(caller: SignedIn<Text>, request: Request, wanted: Wanted) -> TilePage {
 
 data NewWithdrawal is Json { reason: Reason }
 
-// If the tile is already withdrawn, the first time and reason stand.
 fn withdraw(caller: SignedIn<Text>, request: Request, id: Str, new: NewWithdrawal) -> Response {
   database.write(request, caller, (state, tx) => {
-    _ = access.writer_for(state, tx, :withdraw)
-    if not state.tiles.has(id) { fail error.not_found() }
-    if not state.withdrawals.has(id) {
-      tx.allow_when_full()  // A bad tile has to be stopped even when there's no room for new ones.
-      state.withdrawals.insert(id, Withdrawal { at: tx.now, by: tx.user_id, reason: new.reason })
-    }
-
+    save_withdrawal(edit state, edit tx, id, new)
     respond(state, 200, id)
   })
+}
+
+// If the tile is already withdrawn, the first time and reason stand.
+fn save_withdrawal(edit state: State, edit tx: Tx, id: Str, new: NewWithdrawal) {
+  _ = access.writer_for(state, tx, :withdraw)
+  if not state.tiles.has(id) { fail error.not_found() }
+  if not state.withdrawals.has(id) {
+    tx.allow_when_full()  // A bad tile has to be stopped even when there's no room for new ones.
+    state.withdrawals.insert(id, Withdrawal { at: tx.now, by: tx.user_id, reason: new.reason })
+  }
 }
