@@ -530,8 +530,11 @@ type Day = Int where 1 <= it <= 4
 type Hour = Int where it == 0 or it == 23
 type Cloud = Int where 9 <= it <= 11
 
+// Nobody has sent a fresh image before. The other two come up often, and so make twins.
+type Image = striped | blank | fresh
+
 type Step =
-  | upload(Column, Day, Hour, Cloud)
+  | upload(Column, Day, Hour, Cloud, Image)
   | withdraw(u8)
   | order(Column, Column, Day, Day)
   | lose_power
@@ -545,7 +548,37 @@ data ModelTile {
   day: Int,
   hour: Int,
   cloud: Int,
-  is_withdrawn: Bool = false,
+  image: Text,
+  withdrawn: Text? = none,  // the reason
+}
+
+fn ModelTile.is_twin_of(self, other: ModelTile) -> Bool { @x == other.x and @image == other.image }
+
+// Uploads a tile that has no id yet, and checks the answer.
+fn upload_as_modeled(station: TestClient, edit tiles: List<ModelTile>, new: ModelTile) {
+  when = "0{new.day}T{new.hour.zero_pad(2)}:00"
+  sent = send_tile(station, new.x, 0, when, "{new.cloud}", new.image)
+  twins = tiles.filter(it => it.is_twin_of(new))
+  same = twins.first_where(it => (it.day, it.hour, it.cloud) == (new.day, new.hour, new.cloud))
+  if same is some(known) {
+    expect sent.status() == 200 and sent.text_at("id") == known.id
+  } else if twins.any(it => it.withdrawn is not none) {
+    expect sent.status() == 409 and sent.text_at("error") == "withdrawn_picture"
+  } else {
+    expect sent.status() == 201
+    tiles.push(ModelTile { ..new, id: sent.text_at("id") })
+  }
+}
+
+fn withdraw_as_modeled(staff: TestClient, edit tiles: List<ModelTile>, at: Int, reason: Str) {
+  named = copy tiles[at]
+  reply = withdraw(staff, named.id, reason)
+  expect reply.status() == 200 and reply.text_at("id") == named.id
+  for edit tile in tiles {
+    if tile.is_twin_of(named) and tile.withdrawn is none { tile.withdrawn = reason }
+  }
+
+  expect reply.text_at("withdrawn.reason") == tiles[at].withdrawn
 }
 
 fn rank(way: [ModelTile]) -> (Int, Int, Int, Int, Int, Int) {
@@ -574,7 +607,7 @@ fn order_as_modeled(
   var ways: List<List<ModelTile>> = [[]], unavailable = List<Text>()
   for x in left..=right {
     usable = tiles.filter(
-      it => it.x == x and from <= it.day <= to and it.cloud <= 10 and not it.is_withdrawn
+      it => it.x == x and from <= it.day <= to and it.cloud <= 10 and it.withdrawn is none
     )
     if usable.is_empty() {
       unavailable.push("\{\"x\":{x},\"y\":0}")
@@ -602,17 +635,15 @@ test "the server agrees with a plain list of tiles" (steps: Steps) with scenario
     (station, quinn) = (member("station", "station"), member("quinn", "quality"))
     ann = member("ann", "customer")
     var tiles = List<ModelTile>(), manifests = List<Reply>()
-    for step in steps + [:order(-1, 1, 1, 4)] {
+    for number, step in steps + [:order(-1, 1, 1, 4)] {
       match step {
-        :upload(x, day, hour, cloud) => {
-          (number, when) = (tiles.size, "0{day}T{hour.zero_pad(2)}:00")
-          id = send_tile(station, x, 0, when, "{cloud}", "picture {number}").text_at("id")
-          tiles.push(ModelTile { id, number, x, day, hour, cloud })
+        :upload(x, day, hour, cloud, kind) => {
+          image = if kind is :fresh { "picture {number}" } else { "{kind.name}" }
+          new = ModelTile { id: "", number, x, day, hour, cloud, image }
+          upload_as_modeled(station, edit tiles, new)
         }
         :withdraw(which) => if not tiles.is_empty() {
-          edit tile = tiles[which % tiles.size]
-          expect withdraw(quinn, tile.id).status() == 200
-          tile.is_withdrawn = true
+          withdraw_as_modeled(quinn, edit tiles, which % tiles.size, "reason {number}")
         }
         :order(a, b, c, d) =>
           manifests.push(order_as_modeled(ann, tiles, min(a, b), max(a, b), min(c, d), max(c, d)))
@@ -620,6 +651,15 @@ test "the server agrees with a plain list of tiles" (steps: Steps) with scenario
           power_loss()
           start([])
         }
+      }
+    }
+
+    for tile in tiles {
+      (shown, download) = (ann.get("/tiles/{tile.id}"), ann.get("/tiles/{tile.id}/image"))
+      if tile.withdrawn is some(reason) {
+        expect download.status() == 410 and shown.text_at("withdrawn.reason") == reason
+      } else {
+        expect download.body == tile.image and shown.json_at("withdrawn") == "null"
       }
     }
 
@@ -633,7 +673,7 @@ test "the server agrees with a plain list of tiles" (steps: Steps) with scenario
         expect shown.json_at(field) == made.json_at(field)
       }
 
-      flags = tile_ids(made).map(id => tiles.any(it => it.id == id and it.is_withdrawn))
+      flags = tile_ids(made).map(id => tiles.any(it => it.id == id and it.withdrawn is not none))
       for i, flag in flags {
         expect (shown.json_at("tiles.{i}.withdrawn") != "null") == flag
       }

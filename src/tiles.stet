@@ -174,8 +174,29 @@ fn withdraw(caller: SignedIn<Text>, request: Request, id: Str, new: NewWithdrawa
   })
 }
 
-// If the tile is already withdrawn, the first time and reason stand.
+// They have the same square and the same bytes. A tile is its own twin.
+spec fn are_twins(state: State, id: Text, other: Text) -> Bool {
+  state.tiles.row(id) is some(tile)
+    and state.tiles.row(other) is some(twin)
+    and tile.label.square == twin.label.square
+    and tile.image.sha256 == twin.image.sha256
+}
+
 fn save_withdrawal(edit state: State, edit tx: Tx, id: Str, new: NewWithdrawal) {
+  claim succeeds
+    == ((old state).roles.row(tx.user_id) == :quality and (old state).tiles.row(id) is not none)
+
+  // It takes the tile and all of its twins, and no other. The first time and reason stand.
+  claim if succeeds {
+    every other: Text {
+      if are_twins(state, id, other) and (old state).withdrawal_of(other) is none {
+        state.withdrawal_of(other) == Withdrawal { at: tx.now, by: tx.user_id, reason: new.reason }
+      } else {
+        state.withdrawal_of(other) == (old state).withdrawal_of(other)
+      }
+    }
+  }
+
   _ = access.writer_for(state, tx, :withdraw)
   if not state.tiles.has(id) { fail error.not_found() }
   if not state.withdrawals.has(id) {
