@@ -11,11 +11,6 @@
 - **May a withdrawn tile still be downloaded?** The spec only says that it's flagged. Here only
   quality staff can download it, and others get 410, so that a customer who saved a manifest earlier
   doesn't use a bad picture unawares. A withdrawal can't be undone.
-- **Does a withdrawal cover the same picture under another label?** Here it doesn't. If two stations
-  send the same bytes with 5% and 5.01% cloud, those are two tiles. When staff withdraw one, the next
-  order may get the other, unflagged, so they have to look for its `sha256` in the square's list.
-  Withdrawing by picture would stop that, but would also take every tile that happens to have the
-  same bytes, such as a blank one.
 - **May a new manifest start out flagged?** Here it may not. If a chosen tile is withdrawn while its
   order is being assembled, the order is assembled again, and all other writes wait. One of the
   largest holds them up for most of a second, and several hold them up in turn. If it needs more than
@@ -38,6 +33,9 @@
 5. A withdrawn tile is flagged in every manifest that used it.
 6. Only ground stations add tiles, only quality staff withdraw them, and only I see my manifests.
 7. An upload, a withdrawal or a manifest that was acknowledged is never lost.
+8. Once a withdrawal is acknowledged, the tile's twins (every tile with that square and those bytes)
+   are withdrawn, always: also after a restart, and whichever uploads or orders raced it.
+9. A withdrawal takes no tile but the one that was named and its twins.
 
 ## Other rules
 - A member has one role at a time. Being an admin isn't a role, and only lets one give roles.

@@ -152,9 +152,10 @@ fn candidates_in(state: State, square: Square, terms: Terms) -> List<Candidate> 
       }
     }
 
-    (id, label) = (row.key(), row.value().label)
-    is_withdrawn = state.withdrawals.has(id)
-    candidates.push(Candidate { id, taken_at: label.taken_at, cloud: label.cloud, is_withdrawn })
+    (id, found) = (row.key(), row.value())
+    Label { taken_at, cloud, .. } = found.label
+    is_withdrawn = state.find_withdrawal(id, found) is not none
+    candidates.push(Candidate { id, taken_at, cloud, is_withdrawn })
   }
 
   candidates

@@ -10,8 +10,14 @@ fn add_tile(edit state: State, id: Str, x: Int, y: Int, when: Str) {
   state.tiles.insert(id, Tile { label, image: attachments.fake_file(id), station: "station" })
 }
 
-fn withdraw(edit state: State, id: Str) {
-  state.withdrawals.insert(id, Withdrawal { at: Moment.epoch(), by: "quinn", reason: "haze" })
+fn withdraw(edit state: State, id: Str, with_twins: Bool) {
+  tile = state.tiles.get(id) else panic("it was added")
+  withdrawal = Withdrawal { at: Moment.epoch(), by: "quinn", reason: "haze" }
+  if with_twins {
+    state.withdrawn_pictures.insert(tile.picture(), withdrawal)
+  } else {
+    state.withdrawals.insert(id, withdrawal)
+  }
 }
 
 // Orders the squares -1,0 and 0,0.
@@ -42,7 +48,7 @@ test "a tile that's withdrawn while an order is being assembled isn't used" {
   draft = order(state, "2027-02-01", "2027-02-28")
   expect draft.tiles == ["newer"] and without_withdrawn(state, draft) == draft
 
-  withdraw(edit state, "newer")
+  withdraw(edit state, "newer", with_twins: each(false, true))
   expect without_withdrawn(state, draft).tiles == ["older"]
 }
 
@@ -67,7 +73,7 @@ test "the index finds the same tiles as a scan of the whole archive" (seed: u32)
       "2027-02-0{1 + rng.below(7)}T{["00:00:00", "12:00:00", "23:59:59.999999"][rng.below(3)]}Z"
     add_tile(edit state, id, x, y, when)
     is_withdrawn = rng.below(4) == 0
-    if is_withdrawn { withdraw(edit state, id) }
+    if is_withdrawn { withdraw(edit state, id, with_twins: number % 2 == 0) }
     if y == 0 and -1 <= x <= 0 {
       taken_at = time.parse(when) else panic("that's a time")
       scanned[x + 1].push(Candidate { id, taken_at, cloud: 0, is_withdrawn })

@@ -8,8 +8,8 @@ import server/access_test { Customer }
 import server/request_search
 import server/two_worlds
 import server/scenarios {
-  Reply, TestClient, anonymous, as_user, checkpoint, kill, move_clock, power_loss, start,
-  stored_rows, wait,
+  Reply, TestClient, anonymous, as_user, becomes_true, checkpoint, count_files_containing, kill,
+  move_clock, power_loss, start, stored_rows, wait,
 }
 
 fn with_server(scenario: fn()) {
@@ -278,6 +278,74 @@ test "a withdrawn picture doesn't come back under another label" with scenarios 
     again = order(ann)
     expect ann.get(again.text_at("tiles.0.url")).body == "good"
     expect tile_ids(again) == [good]
+  })
+}
+
+// Sends a tile of square 0,0 that was taken at 14:00 on this day.
+fn send_image(station: TestClient, day: Int, cloud: Str, image: Str) -> Reply {
+  send_tile(station, 0, 0, "{day.zero_pad(2)}T14:00", cloud, image)
+}
+
+fn created_id(reply: Reply) -> Text {
+  expect reply.status() == 201
+  reply.text_at("id")
+}
+
+// Orders square 0,0 for the whole month.
+fn order_square(client: TestClient) -> Reply { order(client, row_of(1), "01", "28") }
+
+fn flag_of(client: TestClient, id: Str) -> Text { client.get("/tiles/{id}").json_at("withdrawn") }
+
+test "twins are withdrawn together, and a late one is refused" with scenarios {
+  with_server(() => {
+    (station, quinn) = (member("station", "station"), member("quinn", "quality"))
+    ann = member("ann", "customer")
+    good = created_id(send_image(station, 1, "3", "good"))
+    first = created_id(send_image(station, 3, "5", "striped"))
+    with_first = order_square(ann)
+    second = created_id(send_image(station, 3, "5.01", "striped"))
+    with_second = order_square(ann)
+    expect tile_ids(with_first) == [first] and tile_ids(with_second) == [second]
+    third = created_id(send_image(station, 2, "5", "striped"))
+    neighbor = created_id(send_tile(station, 1, 0, "03T14:00", "5", "striped"))
+
+    reply = withdraw(quinn, second, "striped")
+    expect reply.status() == 200 and reply.text_at("withdrawn.reason") == "striped"
+    flag = reply.json_at("withdrawn")
+    for id in [first, second, third] { expect flag_of(ann, id) == flag }
+    for id in [good, neighbor] { expect flag_of(ann, id) == "null" }
+    for i in 0..3 {
+      expect quinn.get("/tiles?x=0&y=0").json_at("tiles.{i}.withdrawn") == flag
+    }
+
+    for i, made in [with_second, with_first] {
+      shown = ann.get("/manifests/{made.text_at("id")}")
+      expect shown.int_at("withdrawn_count") == 1 and shown.json_at("tiles.0.withdrawn") == flag
+      expect ann.get("/manifests").int_at("manifests.{i}.withdrawn_count") == 1
+    }
+
+    expect ann.get("/tiles/{first}/image").status() == 410
+    expect quinn.get("/tiles/{first}/image").body == "striped"
+    expect ann.get("/tiles/{neighbor}/image").body == "striped"
+    after = order_square(ann)
+    expect tile_ids(after) == [good]
+    expect after.json_at("window") == `{"from":"2027-02-01","to":"2027-02-01"}`
+
+    power_loss()
+    start([])
+    files = count_files_containing("striped")
+    late_path = "/tiles?x=0&y=0&taken_at=2027-02-03T14:00:01Z&cloud=4"
+    late = station.call_with_bytes("POST", late_path, "striped")
+    expect late.status() == 409 and late.text_at("error") == "withdrawn_picture"
+    expect station.get("/tiles?x=0&y=0").int_at("tiles.size") == 4
+    expect becomes_true(10s, () => count_files_containing("striped") == files)
+
+    again = send_image(station, 3, "5", "striped")
+    expect again.status() == 200 and again.text_at("id") == first
+    expect again.json_at("withdrawn") == flag
+    expect send_tile(station, 1, 0, "04T14:00", "5", "striped").status() == 201
+    reprocessed = created_id(send_image(station, 3, "5", "reprocessed"))
+    expect tile_ids(order_square(ann)) == [reprocessed]
   })
 }
 

@@ -17,6 +17,11 @@ pub Role is Json
 
 pub data Tile { label: Label, image: attachments.File, station: Text }
 
+// A square's number and an image's hash. Tiles that have the same picture are twins.
+pub type Picture = (Int, Text)
+
+pub fn Tile.picture(self) -> Picture { (@label.square.number(), @image.sha256) }
+
 // A square, and a time when a tile of it was taken. It's a pair of numbers because a proof can
 // follow a range of those, but not of triples.
 pub type Place = (Int, Int)
@@ -64,7 +69,10 @@ pub ManifestIndexes is store.Indexes<(Text, Text), Private<Saved>> {
 pub type State {
   pub roles: store.Table<Text, Role> = store.Table(),  // by member id
   pub tiles: store.Table<Text, Tile, store.InMemory, TileIndexes> = store.Table(),
-  pub withdrawals: store.Table<Text, Withdrawal> = store.Table(),  // by tile id
+  // Tiles that were withdrawn without their twins, by id.
+  pub withdrawals: store.Table<Text, Withdrawal> = store.Table(),
+  // One row withdraws all of a picture's tiles, so it's a small change however many there are.
+  pub withdrawn_pictures: store.Table<Picture, Withdrawal> = store.Table(),
   // The key is the customer and the manifest's id.
   pub manifests: store.Table<(Text, Text), Private<Saved>, store.InMemory, ManifestIndexes> =
     store.Table(),
@@ -84,20 +92,35 @@ pub fn State.find_copy(self, label: Label, sha256: Str) -> Text? {
   none
 }
 
-// What every claim means by a tile's withdrawal.
-pub spec fn State.withdrawal_of(self, id: Text) -> Withdrawal? { @withdrawals.row(id) }
+// What every claim means by a tile's withdrawal. If it has one of its own, the rules make sure that
+// it came before its picture's.
+pub spec fn State.withdrawal_of(self, id: Text) -> Withdrawal? {
+  @withdrawals.row(id) else @withdrawn_pictures.row((try @tiles.row(id)).picture())
+}
+
+pub fn State.find_withdrawal(self, id: Str, tile: Tile) -> Withdrawal? {
+  claim if @tiles.row(id) == tile { result == @withdrawal_of(id) }
+
+  @withdrawals.get(id) else @withdrawn_pictures.get(tile.picture())
+}
+
+pub fn State.is_withdrawn(self, id: Str) -> Bool {
+  claim result == (@withdrawal_of(id) is not none)
+
+  @withdrawals.has(id) or (@tiles.get(id) is some(tile) and @withdrawn_pictures.has(tile.picture()))
+}
 
 pub fn State.withdrawn_count(self, manifest: Manifest) -> Size {
   claim result == manifest.tiles.count(id => @withdrawal_of(id) is not none)
 
-  manifest.tiles.count(id => @withdrawals.has(id))
+  manifest.tiles.count(id => @is_withdrawn(id))
 }
 
 // Deletes what belongs to a member who has left. The library calls it as that member. A station's
 // tiles stay, since manifests use them.
 pub fn State.remove_member(edit self, edit tx: Tx, _member_id: Str) {
   // A new table won't compile until it's listed here.
-  State { roles: _, tiles: _, withdrawals: _, manifests: _ } = self
+  State { roles: _, tiles: _, withdrawals: _, withdrawn_pictures: _, manifests: _ } = self
   @roles.remove(tx.user_id)
   _ = @manifests.remove_range(:under(tx.user_id))
 }
@@ -109,7 +132,7 @@ pub State is saved_state.Stored {
   // This runs after every change, whichever route made it. If a rule is broken, nothing is saved.
   fn rules(before: State, after: State, edit tx: Tx) {
     // A new table won't compile until it's listed here.
-    State { roles, tiles, withdrawals, manifests } = after
+    State { roles, tiles, withdrawals, withdrawn_pictures, manifests } = after
     own_role = before.roles.get(tx.user_id)
 
     given_by_admin = roles.all_changes(before.roles, (member, _, role) => {
@@ -127,10 +150,23 @@ pub State is saved_state.Stored {
       tx.keeps_rule("only a station adds a tile, and it never changes", added_by_station)
     proved require kept_added_by_station
 
-    withdrawn_by_quality = withdrawals.all_changes(before.withdrawals, (tile, earlier, _) => {
-      earlier is none and own_role == :quality and tiles.has(tile)
+    is_no_late_twin = tiles.all_changes(before.tiles, (_, _, later) => {
+      if later is some(tile) { not withdrawn_pictures.has(tile.picture()) } else { true }
     })
 
+    kept_is_no_late_twin = tx.keeps_rule("a withdrawn picture gets no new tile", is_no_late_twin)
+    proved require kept_is_no_late_twin
+
+    tiles_by_quality = withdrawals.all_changes(before.withdrawals, (id, _, _) => {
+      not before.is_withdrawn(id) and own_role == :quality and tiles.has(id)
+    })
+
+    pictures_by_quality = withdrawn_pictures.all_changes(
+      before.withdrawn_pictures,
+      (_, earlier, _) => { earlier is none and own_role == :quality },
+    )
+
+    withdrawn_by_quality = tiles_by_quality and pictures_by_quality
     kept_withdrawn_by_quality =
       tx.keeps_rule("only quality staff withdraw a tile, and that's final", withdrawn_by_quality)
     proved require kept_withdrawn_by_quality
@@ -150,7 +186,7 @@ pub State is saved_state.Stored {
 
     starts_unflagged = manifests.all_changes(before.manifests, (_, _, later) => {
       if later is some(row) and row.read(private_rows.read_as(row.owner)) is some(saved) {
-        saved.manifest.tiles.all(id => not withdrawals.has(id))
+        saved.manifest.tiles.all(id => not after.is_withdrawn(id))
       } else {
         true
       }

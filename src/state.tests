@@ -10,6 +10,11 @@ fn withdraw(edit state: State, id: Str, reason: Reason = "blurred") {
   state.withdrawals.put(id, Withdrawal { at: Moment.epoch(), by: "quality", reason })
 }
 
+fn withdraw_picture(edit state: State, image: Str, reason: Reason = "blurred") {
+  withdrawal = Withdrawal { at: Moment.epoch(), by: "quality", reason }
+  state.withdrawn_pictures.put(tile(image).picture(), withdrawal)
+}
+
 fn manifest(owner: Str, tiles: [Text] = ["good"]) -> Private<Saved> {
   date = time.date(Moment.epoch())
   terms = Terms { from: date, to: date, max_cloud: 0 }
@@ -26,6 +31,8 @@ fn sample_state() -> State {
   state.tiles.put("good", tile("good"))
   state.tiles.put("bad", tile("bad"))
   withdraw(edit state, "bad")
+  state.tiles.put("striped", tile("striped"))
+  withdraw_picture(edit state, "striped")
   state.manifests.put(("ann", "first"), manifest("ann"))
   state
 }
@@ -65,6 +72,23 @@ test "only quality staff withdraw a tile, and that's final" {
   expect not is_allowed("quality", state => state.withdrawals.remove("bad"))
 }
 
+test "only quality staff withdraw a picture, and that's final" {
+  expect is_allowed("quality", state => withdraw_picture(edit state, each("good", "bad")))
+  for user in ["ann", "station", "admin"] {
+    expect not is_allowed(user, state => withdraw_picture(edit state, "good"))
+  }
+
+  striped = tile("striped").picture()
+  expect not is_allowed("quality", state => withdraw_picture(edit state, "striped", "other"))
+  expect not is_allowed("quality", state => withdraw(edit state, "striped", "other"))
+  expect not is_allowed("quality", state => state.withdrawn_pictures.remove(striped))
+}
+
+test "a withdrawn picture gets no new tile" {
+  expect not is_allowed("station", state => state.tiles.put("new", tile("striped")))
+  expect is_allowed("station", state => state.tiles.put("new", tile("bad")))
+}
+
 test "a manifest is its customer's, and never changes" {
   expect is_allowed("ann", state => state.manifests.put(("ann", "new"), manifest("ann")))
   expect is_allowed("ann", state => state.manifests.remove(("ann", "first")))
@@ -79,7 +103,7 @@ test "a manifest is its customer's, and never changes" {
 }
 
 test "a new manifest has no withdrawn tile" {
-  flawed = manifest("ann", ["good", "bad"])
+  flawed = manifest("ann", ["good", each("bad", "striped")])
   expect not is_allowed("ann", state => state.manifests.put(("ann", "new"), flawed))
 }
 

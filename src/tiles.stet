@@ -28,8 +28,8 @@ pub fn add_routes(edit router: http.Router<Text>) {
 // It leaves out who withdrew the tile, since customers see it.
 pub data WithdrawalView is Json { at: Moment, reason: Text }
 
-fn withdrawal_view(state: State, tile_id: Str) -> WithdrawalView? {
-  withdrawal = try state.withdrawals.get(tile_id)
+fn withdrawal_view(state: State, id: Str, tile: Tile) -> WithdrawalView? {
+  withdrawal = try state.find_withdrawal(id, tile)
   WithdrawalView { at: withdrawal.at, reason: withdrawal.reason }
 }
 
@@ -62,7 +62,8 @@ pub spec fn shows(shown: TileView, state: State, id: Text) -> Bool {
 pub fn view(state: State, id: Str) -> TileView? {
   claim if result is some(shown) { shows(shown, state, id) } else { state.tiles.row(id) is none }
 
-  Tile { label, image, .. } = try state.tiles.get(id)
+  tile = try state.tiles.get(id)
+  Tile { label, image, .. } = tile
   TileView {
     id,
     x: label.square.x,
@@ -72,7 +73,7 @@ pub fn view(state: State, id: Str) -> TileView? {
     bytes: image.blob.size,
     sha256: image.sha256,
     url: "/tiles/{id}/image",
-    withdrawn: withdrawal_view(state, id),
+    withdrawn: withdrawal_view(state, id, tile),
   }
 }
 
@@ -101,12 +102,23 @@ fn upload(caller: SignedIn<Text>, edit out: http.Stream, request: Request, sent:
     (state, tx, image) => {
       _ = access.writer_for(state, tx, :upload)
       error.check(image.blob.size > 0, "The body has to be the tile's image.", code: "empty_tile")
-      if state.find_copy(label, image.sha256) is some(known) { return respond(state, 200, known) }
-      id = tx.new_id()
-      state.tiles.insert(id, Tile { label, image, station: tx.user_id })
-      respond(state, 201, id)
+      save_tile(edit state, edit tx, Tile { label, image, station: tx.user_id })
     },
   )
+}
+
+fn save_tile(edit state: State, edit tx: Tx, take tile: Tile) -> Response {
+  if state.find_copy(tile.label, tile.image.sha256) is some(known) {
+    return respond(state, 200, known)
+  }
+
+  if state.withdrawn_pictures.has(tile.picture()) {
+    fail error.conflict("Quality staff have withdrawn this picture.", code: "withdrawn_picture")
+  }
+
+  id = tx.new_id()
+  state.tiles.insert(id, tile)
+  respond(state, 201, id)
 }
 
 fn respond(state: State, status: u16, id: Str) -> Response {
@@ -142,7 +154,7 @@ fn tile_to_download(state: State, caller: SignedIn<Text>, id: Str) -> Tile {
       and (role is :quality or state.withdrawal_of(id) is none))
 
   viewer = access.viewer_for(state, caller, :get_tile)
-  if state.withdrawals.has(id) and not viewer.may(:get_withdrawn_image) {
+  if state.is_withdrawn(id) and not viewer.may(:get_withdrawn_image) {
     fail error.new(410, "Quality staff have withdrawn this tile.", code: "withdrawn")
   }
 
@@ -198,9 +210,10 @@ fn save_withdrawal(edit state: State, edit tx: Tx, id: Str, new: NewWithdrawal) 
   }
 
   _ = access.writer_for(state, tx, :withdraw)
-  if not state.tiles.has(id) { fail error.not_found() }
-  if not state.withdrawals.has(id) {
-    tx.allow_when_full()  // A bad tile has to be stopped even when there's no room for new ones.
-    state.withdrawals.insert(id, Withdrawal { at: tx.now, by: tx.user_id, reason: new.reason })
+  picture = error.found(state.tiles.get(id)).picture()
+  withdrawal = Withdrawal { at: tx.now, by: tx.user_id, reason: new.reason }
+  tx.allow_when_full()  // A bad tile has to be stopped even when there's no room for new ones.
+  if not state.withdrawn_pictures.has(picture) {
+    state.withdrawn_pictures.insert(picture, withdrawal)
   }
 }
