@@ -33,14 +33,14 @@
 5. A withdrawn tile is flagged in every manifest that used it.
 6. Only ground stations add tiles, only quality staff withdraw them, and only I see my manifests.
 7. An upload, a withdrawal or a manifest that was acknowledged is never lost.
-8. Once a withdrawal is acknowledged, the tile's twins (every tile with that square and those bytes)
-   are withdrawn, always: also after a restart, and whichever uploads or orders raced it.
-9. A withdrawal takes no tile but the one that was named and its twins.
+8. Once an ordinary withdrawal is acknowledged, the tile's twins (every tile with that square and
+   those bytes) are withdrawn, always: also after a restart, and whichever uploads or orders raced it.
+9. A withdrawal takes no tile but the one that was named and, unless it's label only, its twins.
 
 ## Other rules
 - A member has one role at a time. Being an admin isn't a role, and only lets one give roles.
 - A station's tiles stay when its account is deleted.
-- Withdrawing a tile again changes nothing, so the first time and reason stand.
+- A `label_only` of null gets 400, like any other value but true or false.
 - When the archive has filled the server's memory, uploads and orders get 507. A small reserve keeps
   withdrawals, changes of role and deletions working.
 - A member who is no longer a customer can't reach their manifests until they're one again.

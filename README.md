@@ -45,10 +45,10 @@ The last call shows the manifest, with its one tile now flagged:
 | `POST /join`, `POST /login` | anyone | Takes `name` and `password`, and returns a `token` that lasts 30 days |
 | `GET /me`, `POST /logout`, `DELETE /me` | a member | Shows their role, logs out, or deletes the account. That needs `password` ten minutes after a login |
 | `PUT /members/:name/role` | an admin | Sets `role` to `customer`, `station`, `quality` or null |
-| `POST /tiles?x&y&taken_at&cloud` | a station | Stores the body as a tile, with 201. The same label and bytes again get 200 and the first tile |
+| `POST /tiles?x&y&taken_at&cloud` | a station | Stores the body as a tile, with 201. The same label and bytes again get 200 and the first tile. A withdrawn picture under a new label gets 409 `withdrawn_picture` |
 | `GET /tiles?x&y` | a station, quality staff | Lists a square's tiles, newest first |
 | `GET /tiles/:id`, `GET /tiles/:id/image` | any role | Shows a tile, or downloads it. A withdrawn tile's image gets 410, except for quality staff |
-| `POST /tiles/:id/withdrawal` | quality staff | Withdraws a tile for good, with a `reason` that customers see |
+| `POST /tiles/:id/withdrawal` | quality staff | Withdraws a tile and its twins for good, with a `reason` that customers see. With `"label_only": true`, just that tile |
 | `POST /manifests` | a customer | Makes a manifest from `outline`, `from`, `to` and `max_cloud` |
 | `GET /manifests` | a customer | Lists theirs, newest first, each with its `withdrawn_count` |
 | `GET /manifests/:id`, `DELETE /manifests/:id` | its customer | Shows it with the current flags, or deletes it |
@@ -66,6 +66,19 @@ gets the same manifest.
 - **The choice.** The window is the fewest dates that cover every square that can be covered. Within
   it, the tiles span the shortest time. Ties go to the newest, and then to the last upload. If no
   square can be covered, `window` is null.
+- **Withdrawals.** Tiles are *twins* if they have the same square and the same bytes, whatever their
+  time, cloud cover or station. Quality staff choose between two kinds:
+  - *If the picture is bad,* leave `label_only` out. This ordinary withdrawal takes all the twins too,
+    and no station can send those bytes for that square under a new label. **A square's identical
+    blank pictures are twins too,** even from different passes, so withdrawing one takes them all and
+    refuses later ones.
+  - *If the picture is good and only its label is wrong,* send `"label_only": true`. The twins stay,
+    and the station can send the picture again with the right label. If the picture proves bad after
+    all, withdraw the same tile again without `label_only`.
+
+  A tile keeps the time and reason of the first withdrawal that took it, and no withdrawal undoes
+  another. Those that were stored before `label_only` existed count as label only, so repeat one to
+  take its twins.
 - **Sizes.** An image may have 256 MiB. An order may have 1,000 corners, 10,000 squares, and
   1,000,000 tiles in those squares and dates, which takes a second or two. A customer may keep 10,000
   manifests, with 1,000,000 squares and corners in all. Images are on disk, but each million tiles

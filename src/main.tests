@@ -170,6 +170,11 @@ fn withdraw(client: TestClient, id: Str, reason: Str = "blurred") -> Reply {
   client.post("/tiles/{id}/withdrawal", json.object().put("reason", reason).finish())
 }
 
+fn withdraw_label(client: TestClient, id: Str, reason: Str = "wrong date") -> Reply {
+  body = json.object().put("reason", reason).put("label_only", true).finish()
+  client.post("/tiles/{id}/withdrawal", body)
+}
+
 test "quality staff withdraw a tile for good, and only they can still download it" with scenarios {
   with_server(() => {
     (station, ann) = (member("station", "station"), member("ann", "customer"))
@@ -346,6 +351,53 @@ test "twins are withdrawn together, and a late one is refused" with scenarios {
     expect send_tile(station, 1, 0, "04T14:00", "5", "striped").status() == 201
     reprocessed = created_id(send_image(station, 3, "5", "reprocessed"))
     expect tile_ids(order_square(ann)) == [reprocessed]
+  })
+}
+
+test "a wrong label is corrected, and then the picture proves bad too" with scenarios {
+  with_server(() => {
+    (station, quinn) = (member("station", "station"), member("quinn", "quality"))
+    ann = member("ann", "customer")
+    wrong = created_id(send_image(station, 9, "2", "wheat"))
+    twin = created_id(send_image(station, 5, "2", "wheat"))
+    first_flag = withdraw_label(quinn, wrong, "wrong date").json_at("withdrawn")
+    made = order_square(ann)
+    expect tile_ids(made) == [twin] and made.json_at("tiles.0.withdrawn") == "null"
+    corrected = created_id(send_image(station, 6, "2", "wheat"))
+    expect tile_ids(order_square(ann)) == [corrected]
+
+    wait(1m)
+    hazy = withdraw(quinn, wrong, "haze")
+    expect hazy.status() == 200 and hazy.text_at("withdrawn.reason") == "wrong date"
+    expect hazy.json_at("withdrawn") == first_flag
+    haze = flag_of(ann, twin)
+    expect haze.contains(`"haze"`) and flag_of(ann, corrected) == haze
+    nothing = order_square(ann)
+    expect nothing.json_at("unavailable") == `[{"x":0,"y":0}]`
+    expect nothing.json_at("window") == "null"
+
+    again = withdraw_label(quinn, twin)
+    expect again.status() == 200 and again.json_at("withdrawn") == haze
+    expect send_image(station, 7, "2", "wheat").status() == 409
+  })
+}
+
+test "a withdrawal that's refused takes nothing" with scenarios {
+  with_server(() => {
+    (station, quinn) = (member("station", "station"), member("quinn", "quality"))
+    twins = ["5", "5.01"].map(cloud => created_id(send_image(station, 3, cloud, "striped")))
+    (path, body) = ("/tiles/{twins[0]}/withdrawal", `{"reason":"striped","label_only":`)
+    for value in [`"yes"`, `"true"`, `1`, `null`] {
+      expect quinn.post(path, body + value + "}").status() == 400
+    }
+
+    expect withdraw(station, twins[0]).status() == 403
+    expect withdraw_label(station, twins[0]).status() == 403
+    for id in twins { expect flag_of(quinn, id) == "null" }
+    late = created_id(send_image(station, 4, "5", "striped"))
+
+    expect quinn.post(path, body + "false}").status() == 200
+    for id in twins + [late] { expect flag_of(quinn, id) != "null" }
   })
 }
 
@@ -603,7 +655,7 @@ type Image = striped | blank | fresh
 
 type Step =
   | upload(Column, Day, Hour, Cloud, Image)
-  | withdraw(u8)
+  | withdraw(which: u8, label_only: Bool)
   | order(Column, Column, Day, Day)
   | lose_power
 
@@ -618,6 +670,7 @@ data ModelTile {
   cloud: Int,
   image: Text,
   withdrawn: Text? = none,  // the reason
+  bars_twins: Bool = false,
 }
 
 fn ModelTile.is_twin_of(self, other: ModelTile) -> Bool { @x == other.x and @image == other.image }
@@ -630,7 +683,7 @@ fn upload_as_modeled(station: TestClient, edit tiles: List<ModelTile>, new: Mode
   same = twins.first_where(it => (it.day, it.hour, it.cloud) == (new.day, new.hour, new.cloud))
   if same is some(known) {
     expect sent.status() == 200 and sent.text_at("id") == known.id
-  } else if twins.any(it => it.withdrawn is not none) {
+  } else if twins.any(it => it.bars_twins) {
     expect sent.status() == 409 and sent.text_at("error") == "withdrawn_picture"
   } else {
     expect sent.status() == 201
@@ -638,12 +691,25 @@ fn upload_as_modeled(station: TestClient, edit tiles: List<ModelTile>, new: Mode
   }
 }
 
-fn withdraw_as_modeled(staff: TestClient, edit tiles: List<ModelTile>, at: Int, reason: Str) {
+fn withdraw_as_modeled(
+  staff: TestClient,
+  edit tiles: List<ModelTile>,
+  at: Int,
+  reason: Str,
+  label_only: Bool,
+) {
   named = copy tiles[at]
-  reply = withdraw(staff, named.id, reason)
+  reply = if label_only {
+    withdraw_label(staff, named.id, reason)
+  } else {
+    withdraw(staff, named.id, reason)
+  }
+
   expect reply.status() == 200 and reply.text_at("id") == named.id
+  if not label_only { tiles[at].bars_twins = true }
   for edit tile in tiles {
-    if tile.is_twin_of(named) and tile.withdrawn is none { tile.withdrawn = reason }
+    is_taken = tile.id == named.id or (tile.is_twin_of(named) and not label_only)
+    if is_taken and tile.withdrawn is none { tile.withdrawn = reason }
   }
 
   expect reply.text_at("withdrawn.reason") == tiles[at].withdrawn
@@ -710,8 +776,8 @@ test "the server agrees with a plain list of tiles" (steps: Steps) with scenario
           new = ModelTile { id: "", number, x, day, hour, cloud, image }
           upload_as_modeled(station, edit tiles, new)
         }
-        :withdraw(which) => if not tiles.is_empty() {
-          withdraw_as_modeled(quinn, edit tiles, which % tiles.size, "reason {number}")
+        :withdraw(which, label_only) => if not tiles.is_empty() {
+          withdraw_as_modeled(quinn, edit tiles, which % tiles.size, "reason {number}", label_only)
         }
         :order(a, b, c, d) =>
           manifests.push(order_as_modeled(ann, tiles, min(a, b), max(a, b), min(c, d), max(c, d)))

@@ -69,7 +69,7 @@ pub ManifestIndexes is store.Indexes<(Text, Text), Private<Saved>> {
 pub type State {
   pub roles: store.Table<Text, Role> = store.Table(),  // by member id
   pub tiles: store.Table<Text, Tile, store.InMemory, TileIndexes> = store.Table(),
-  // Tiles that were withdrawn without their twins, by id.
+  // Tiles that were withdrawn as label only, by id.
   pub withdrawals: store.Table<Text, Withdrawal> = store.Table(),
   // One row withdraws all of a picture's tiles, so it's a small change however many there are.
   pub withdrawn_pictures: store.Table<Picture, Withdrawal> = store.Table(),

@@ -177,7 +177,7 @@ fn list(caller: SignedIn<Text>, request: Request, wanted: Wanted) -> TilePage {
   })
 }
 
-data NewWithdrawal is Json { reason: Reason }
+data NewWithdrawal is Json { reason: Reason, label_only: Bool = false }
 
 fn withdraw(caller: SignedIn<Text>, request: Request, id: Str, new: NewWithdrawal) -> Response {
   database.write(request, caller, (state, tx) => {
@@ -198,10 +198,12 @@ fn save_withdrawal(edit state: State, edit tx: Tx, id: Str, new: NewWithdrawal) 
   claim succeeds
     == ((old state).roles.row(tx.user_id) == :quality and (old state).tiles.row(id) is not none)
 
-  // It takes the tile and all of its twins, and no other. The first time and reason stand.
+  // It takes the tile and, unless it's label only, all of its twins. It takes no other, and a tile
+  // that's already withdrawn keeps its first time and reason.
   claim if succeeds {
     every other: Text {
-      if are_twins(state, id, other) and (old state).withdrawal_of(other) is none {
+      is_taken = if new.label_only { other == id } else { are_twins(state, id, other) }
+      if is_taken and (old state).withdrawal_of(other) is none {
         state.withdrawal_of(other) == Withdrawal { at: tx.now, by: tx.user_id, reason: new.reason }
       } else {
         state.withdrawal_of(other) == (old state).withdrawal_of(other)
@@ -213,7 +215,9 @@ fn save_withdrawal(edit state: State, edit tx: Tx, id: Str, new: NewWithdrawal) 
   picture = error.found(state.tiles.get(id)).picture()
   withdrawal = Withdrawal { at: tx.now, by: tx.user_id, reason: new.reason }
   tx.allow_when_full()  // A bad tile has to be stopped even when there's no room for new ones.
-  if not state.withdrawn_pictures.has(picture) {
+  if new.label_only {
+    if not state.is_withdrawn(id) { state.withdrawals.insert(id, withdrawal) }
+  } else if not state.withdrawn_pictures.has(picture) {
     state.withdrawn_pictures.insert(picture, withdrawal)
   }
 }
