@@ -560,6 +560,39 @@ test "an order that races a withdrawal either avoids the tile or flags it" with 
   })
 }
 
+test "no twin escapes a withdrawal that races an upload, an order and a label-only withdrawal"
+    with scenarios {
+  with_server(() => {
+    (station, quinn) = (member("station", "station"), member("quinn", "quality"))
+    ann = member("ann", "customer")
+    good = created_id(send_image(station, 1, "0", "good"))
+    twins = [2, 3].map(day => created_id(send_image(station, day, "0", "striped")))
+    [ordinary, label_only, late, made] = simulate(only: [], () => {
+      tasks.map_index(4, i => match i {
+        0 => withdraw(quinn, twins[0], "striped")
+        1 => withdraw_label(quinn, twins[1])
+        2 => send_image(station, 4, "0", "striped")
+        else => order_square(ann)
+      })
+    }) else panic("there were four calls")
+
+    // Each tile still shows what its withdrawal was told.
+    flag = ordinary.json_at("withdrawn")
+    expect ordinary.text_at("withdrawn.reason") == "striped" and flag_of(ann, twins[0]) == flag
+    expect flag_of(ann, twins[1]) == label_only.json_at("withdrawn")
+    expect ann.get("/tiles/{twins[1]}/image").status() == 410
+    if late.status() == 409 {
+      expect station.get("/tiles?x=0&y=0").int_at("tiles.size") == 3
+    } else {
+      expect flag_of(ann, created_id(late)) == flag
+    }
+
+    shown = ann.get("/manifests/{made.text_at("id")}")
+    expect shown.int_at("withdrawn_count") == if tile_ids(shown) == [good] { 0 } else { 1 }
+    expect tile_ids(order_square(ann)) == [good]
+  })
+}
+
 test "when two stations send the same tile at once, one copy is kept" with scenarios {
   with_server(() => {
     stations = [member("north", "station"), member("south", "station")]
@@ -598,6 +631,20 @@ test "whatever fails, what was acknowledged is kept, and a retry doesn't repeat 
     expect ann.get(retry.text_at("url")).body == "picture"
     expect station.get("/tiles?x=1&y=0").int_at("tiles.size") == 1
     expect order(ann).status() == 201 and ann.get("/manifests").int_at("manifests.size") == 1
+  })
+}
+
+test "whatever fails, a withdrawal takes all of the twins or none" with scenarios {
+  set_time_limit(5m)
+  with_server(() => {
+    (station, quinn) = (member("station", "station"), member("quinn", "quality"))
+    twins = [1, 2, 3].map(day => created_id(send_image(station, day, "0", "striped")))
+    reply = simulate(() => withdraw(quinn, twins[1]))
+
+    flag = flag_of(quinn, twins[1])
+    if reply.end is :status(200) { expect flag != "null" }
+    for id in twins { expect flag_of(quinn, id) == flag }
+    expect send_image(station, 4, "0", "striped").status() == if flag == "null" { 201 } else { 409 }
   })
 }
 

@@ -53,13 +53,14 @@ pub fn upload(station: web.Client, x: Int, y: Int, image: [u8]) -> Tile {
   station.post(path, :bytes("application/octet-stream", image)).parse_json<Tile>()
 }
 
-pub fn order_body(outline: [(F64, F64)]) -> Text {
-  terms = json.object().put("from", "2026-01-01").put("to", "2026-12-31").put("max_cloud", 0)
+pub fn order_body(outline: [(F64, F64)], max_cloud: Int = 0) -> Text {
+  terms =
+    json.object().put("from", "2026-01-01").put("to", "2026-12-31").put("max_cloud", max_cloud)
   terms.put("outline", copy outline).finish()
 }
 
-pub fn order(customer: web.Client, outline: [(F64, F64)]) -> Manifest {
-  customer.post_json<Manifest>("/manifests", order_body(outline))
+pub fn order(customer: web.Client, outline: [(F64, F64)], max_cloud: Int = 0) -> Manifest {
+  customer.post_json<Manifest>("/manifests", order_body(outline, max_cloud))
 }
 
 pub fn check(holds: Bool, what: Literal) {

@@ -3,8 +3,9 @@
 import exec
 import json
 import tasks
+import time
 import web
-import ./api { check, Manifest, member, order, signed_in, start, upload }
+import ./api { check, Manifest, member, order, signed_in, start, Tile, upload }
 
 fn status_of(client: web.Client, method: Str, path: Url, body: web.Body = :empty) -> Int {
   :response(reply) =
@@ -26,6 +27,11 @@ fn fill_row(station: web.Client, y: Int) {
   panic("the memory never filled")
 }
 
+fn upload_twin(station: web.Client, second: Int) -> Text {
+  path: Url = "/tiles?x=-1&y=0&taken_at={time.format(Moment.from_seconds(second))}&cloud=0"
+  station.post(path, :bytes("application/octet-stream", "blank")).parse_json<Tile>().id
+}
+
 fn main() {
   server = start([exec.EnvVar { name: "STET_MEMORY", value: "48M" }])
   boss = signed_in("/login", "boss")
@@ -33,6 +39,8 @@ fn main() {
   customer = member(boss, "customer")
   ids = List.filled_by(200, x => upload(station, x, 0, "picture {x}").id)
   made = order(customer, [(0.0, 0.0), (200.0, 0.0), (200.0, 1.0), (0.0, 1.0)])
+
+  twins = tasks.map_index(20_000, 8, i => upload_twin(station, i))
 
   // The last row takes the room that the uploads themselves were using.
   _ = tasks.map_index(32, i => fill_row(station, 1 + i))
@@ -43,6 +51,11 @@ fn main() {
     status = status_of(quality, "POST", "/tiles/{id}/withdrawal", :json(reason))
     check(status == 200, "a withdrawal was refused")
     check(status_of(customer, "GET", "/tiles/{id}/image") == 410, "a bad tile is still sent")
+  }
+
+  _ = quality.post_json<Tile>("/tiles/{twins[0]}/withdrawal", reason)
+  for id in twins {
+    check(status_of(customer, "GET", "/tiles/{id}/image") == 410, "a twin is still sent")
   }
 
   shown = customer.get_json<Manifest>("/manifests/{made.id}")
