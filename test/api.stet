@@ -2,6 +2,7 @@
 import exec
 import json { Json }
 import settings
+import time
 import web
 
 data Login is Json { name: Text, password: Text }
@@ -48,8 +49,12 @@ pub fn member(boss: web.Client, role: Str) -> web.Client {
 }
 
 pub fn upload(station: web.Client, x: Int, y: Int, image: [u8]) -> Tile {
-  day = 10 + (x + y) % 3
-  path: Url = "/tiles?x={x}&y={y}&taken_at=2026-02-{day}T14:00:00Z&cloud=0"
+  taken_at = time.parse("2026-02-{10 + (x + y) % 3}T14:00:00Z") else panic("that's a time")
+  upload_at(station, x, y, taken_at, image)
+}
+
+pub fn upload_at(station: web.Client, x: Int, y: Int, taken_at: Moment, image: [u8]) -> Tile {
+  path: Url = "/tiles?x={x}&y={y}&taken_at={time.format(taken_at)}&cloud=0"
   station.post(path, :bytes("application/octet-stream", image)).parse_json<Tile>()
 }
 

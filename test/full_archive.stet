@@ -3,9 +3,8 @@
 import exec
 import json
 import tasks
-import time
 import web
-import ./api { check, Manifest, member, order, signed_in, start, Tile, upload }
+import ./api { check, Manifest, member, order, signed_in, start, Tile, upload, upload_at }
 
 fn status_of(client: web.Client, method: Str, path: Url, body: web.Body = :empty) -> Int {
   :response(reply) =
@@ -27,11 +26,6 @@ fn fill_row(station: web.Client, y: Int) {
   panic("the memory never filled")
 }
 
-fn upload_twin(station: web.Client, second: Int) -> Text {
-  path: Url = "/tiles?x=-1&y=0&taken_at={time.format(Moment.from_seconds(second))}&cloud=0"
-  station.post(path, :bytes("application/octet-stream", "blank")).parse_json<Tile>().id
-}
-
 fn main() {
   server = start([exec.EnvVar { name: "STET_MEMORY", value: "48M" }])
   boss = signed_in("/login", "boss")
@@ -40,7 +34,8 @@ fn main() {
   ids = List.filled_by(200, x => upload(station, x, 0, "picture {x}").id)
   made = order(customer, [(0.0, 0.0), (200.0, 0.0), (200.0, 1.0), (0.0, 1.0)])
 
-  twins = tasks.map_index(20_000, 8, i => upload_twin(station, i))
+  twins =
+    tasks.map_index(20_000, 8, i => upload_at(station, -1, 0, Moment.from_seconds(i), "blank").id)
 
   // The last row takes the room that the uploads themselves were using.
   _ = tasks.map_index(32, i => fill_row(station, 1 + i))
