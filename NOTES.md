@@ -40,6 +40,7 @@
 ## Other rules
 - A member has one role at a time. Being an admin isn't a role, and only lets one give roles.
 - A station's tiles stay when its account is deleted.
+- An upload takes about as long however many tiles share its square and time, or its square and bytes.
 - A `label_only` of null gets 400, like any other value but true or false.
 - When the archive has filled the server's memory, uploads and orders get 507. A small reserve keeps
   withdrawals, changes of role and deletions working.

@@ -39,6 +39,10 @@ The last call shows the manifest, with its one tile now flagged:
  "unavailable":[{"x":1,"y":0}],"withdrawn_count":1}
 ```
 
+**When you upgrade a server from before `label_only`,** its tiles take about 6% more memory, for an
+index that keeps uploads quick. If its memory is full or nearly so, first raise `STET_MEMORY` by a
+tenth. Otherwise the index may use up the reserve, and withdrawals get 507 until you do.
+
 ## The API
 | Route | Who | What it does |
 |-|-|-|
@@ -82,7 +86,7 @@ gets the same manifest.
 - **Sizes.** An image may have 256 MiB. An order may have 1,000 corners, 10,000 squares, and
   1,000,000 tiles in those squares and dates, which takes a second or two. A customer may keep 10,000
   manifests, with 1,000,000 squares and corners in all. Images are on disk, but each million tiles
-  take about 600 MB of memory.
+  take about 650 MB of memory.
 
 ## What's proved, and what's tested
 The proofs trust the library's store, its indexes and its sign-in.

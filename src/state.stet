@@ -28,11 +28,20 @@ pub type Place = (Int, Int)
 
 pub fn place_of(square: Square, taken_at: Moment) -> Place { (square.number(), taken_at.micros()) }
 
-pub data TileIndexes { place: store.Index<Place> }
+// A label, and just the start of an image's hash, since each tile keeps one of these in memory.
+// Different images may have the same start, though they hardly ever do.
+pub type Fingerprint = (Int, Moment, Int, Text)
+
+fn fingerprint_of(label: Label, sha256: Str) -> Fingerprint {
+  (label.square.number(), label.taken_at, label.cloud.units, sha256.first_bytes(8))
+}
+
+pub data TileIndexes { place: store.Index<Place>, fingerprint: store.Index<Fingerprint> }
 
 pub TileIndexes is store.Indexes<Text, Tile> {
   fn add_keys(edit self, _id: Text, tile: Tile) {
     @place.add(place_of(tile.label.square, tile.label.taken_at))
+    @fingerprint.add(fingerprint_of(tile.label, tile.image.sha256))
   }
 }
 
@@ -82,9 +91,18 @@ pub State is store.Tables
 
 pub const database = saved_state.Database<State>.new()
 
+spec fn State.is_copy(self, id: Text, label: Label, sha256: Text) -> Bool {
+  @tiles.row(id) is some(tile) and tile.label == label and tile.image.sha256 == sha256
+}
+
 // Returns the id of the tile that has this label and image, as when two stations heard one pass.
 pub fn State.find_copy(self, label: Label, sha256: Str) -> Text? {
-  for row in @tiles.all_with_key(it => it.place, place_of(label.square, label.taken_at)) {
+  claim match result {
+    some(id) => @is_copy(id, label, sha256)
+    none => every id: Text { not @is_copy(id, label, sha256) }
+  }
+
+  for row in @tiles.all_with_key(it => it.fingerprint, fingerprint_of(label, sha256)) {
     tile = row.value()
     if tile.label == label and tile.image.sha256 == sha256 { return row.key() }
   }

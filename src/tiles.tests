@@ -9,11 +9,7 @@ fn crowd_tile(common: Shared, number: Int) -> Tile {
   label = Label {
     square: Square { x: if common.square { 0 } else { number }, y: 0 },
     taken_at: Moment.from_seconds(if common.time { 0 } else { number }),
-    cloud: if common.cloud {
-      0
-    } else {
-      labels.Percent.from_ratio(number, 100, :half_even) else panic("it fits")
-    },
+    cloud: if common.cloud { 0 } else { labels.Percent.units(number) },
   }
 
   image = attachments.fake_file("picture {if common.bytes { 0 } else { number }}")
