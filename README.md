@@ -123,9 +123,16 @@ in a request's memory.
 - A download is the image of the tile that was asked for. Any member with a role is allowed it, but
   only quality staff if it's withdrawn. Sending its bytes is only tested.
 
+**Proved of a withdrawal and an upload,** where "the same bytes" means the same SHA-256:
+- A withdrawal gives its time and reason to the named tile and, unless it's label only, to all of its
+  twins. It takes no other tile, and one that was already withdrawn keeps its first time and reason.
+- Only an ordinary withdrawal bars a picture, and only in its own square. An upload is refused for
+  that just if no stored tile has its label and bytes. The 409 itself is only tested.
+
 **Proved of every route,** and also checked at each change:
 - Only an admin gives a role, only a station adds a tile, and only quality staff withdraw one.
 - A new manifest has no withdrawn tile, even if the order raced a withdrawal.
+- Once a picture is barred it stays so, and gets no new tile, even if the upload raced the withdrawal.
 - A tile, a withdrawal or a manifest never changes, and only its customer can delete a manifest.
 
 **Checked at each change,** but not proved: the quota.
@@ -136,8 +143,9 @@ faults lose nothing that was acknowledged. The whole server is also compared wit
 tiles, over generated uploads, withdrawals, orders and power losses.
 
 test/run.stet runs the largest image, field and outline through the built server, and
-test/full_archive.stet fills its memory. The gate leaves out the order with 1,000,000 tiles, and its
-repeat once there are more, which take about five minutes and 5 GB of disk:
+test/full_archive.stet fills its memory. test/crowded_square.stet times 40,000 uploads to one square,
+and test/upgrade.stet starts on an older server's data. The gate leaves out the order with 1,000,000
+tiles, and its repeat once there are more, which take about five minutes and 5 GB of disk:
 ```sh
 stet build
 PROGRAM=$PWD/tmp/main DATA=$(mktemp -d) PORT=8099 URL=http://127.0.0.1:8099 \

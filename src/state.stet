@@ -91,7 +91,7 @@ pub State is store.Tables
 
 pub const database = saved_state.Database<State>.new()
 
-spec fn State.is_copy(self, id: Text, label: Label, sha256: Text) -> Bool {
+pub spec fn State.is_copy(self, id: Text, label: Label, sha256: Text) -> Bool {
   @tiles.row(id) is some(tile) and tile.label == label and tile.image.sha256 == sha256
 }
 

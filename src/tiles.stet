@@ -8,7 +8,7 @@ import server/saved_state { Tx }
 import server/verbs { Verbs }
 import ./access
 import ./labels { CloudCover, GridIndex, Label, Square }
-import ./state { database, Reason, State, Tile, Withdrawal }
+import ./state { database, Picture, Reason, State, Tile, Withdrawal }
 
 const max_image_bytes = 256 << 20
 
@@ -108,6 +108,12 @@ fn upload(caller: SignedIn<Text>, edit out: http.Stream, request: Request, sent:
 }
 
 fn save_tile(edit state: State, edit tx: Tx, take tile: Tile) -> Response {
+  // It refuses just a withdrawn picture under a new label.
+  claim fails
+    == ((old state).withdrawn_pictures.row(tile.picture()) is not none and every stored: Text {
+      not (old state).is_copy(stored, tile.label, tile.image.sha256)
+    })
+
   if state.find_copy(tile.label, tile.image.sha256) is some(known) {
     return respond(state, 200, known)
   }
@@ -208,6 +214,15 @@ fn save_withdrawal(edit state: State, edit tx: Tx, id: Str, new: NewWithdrawal) 
       } else {
         state.withdrawal_of(other) == (old state).withdrawal_of(other)
       }
+    }
+  }
+
+  // Only an ordinary withdrawal bars later uploads, and only those of its tile's picture.
+  claim if succeeds {
+    every barred: Picture {
+      (state.withdrawn_pictures.row(barred) is not none)
+        == ((old state).withdrawn_pictures.row(barred) is not none
+          or (not new.label_only and state.tiles.row(id)?.picture() == barred))
     }
   }
 
