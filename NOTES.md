@@ -1,28 +1,9 @@
 # Notes
 
 ## Open questions about the spec
-- **Does a square that the outline only grazes count?** The spec says both "touches" and
-  "overlapping". Here a square counts if it shares some area with the field, however little. One
-  that shares only an edge or a corner doesn't.
-- **Is a window measured in dates or in time?** The spec asks for the tightest "window of dates",
-  and for tiles "as close together in time as possible". Here dates come first: the fewest UTC
-  dates, and the newest of such windows. Within those dates, the tiles are the closest together in
-  time, and again the newest win a tie.
-- **May a withdrawn tile still be downloaded?** The spec only says that it's flagged. Here only
-  quality staff can download it, and others get 410, so that a customer who saved a manifest earlier
-  doesn't use a bad picture unawares. A withdrawal can't be undone.
-- **May a new manifest start out flagged?** Here it may not. If a chosen tile is withdrawn while its
-  order is being assembled, the order is assembled again, and all other writes wait. One of the
-  largest holds them up for most of a second, and several hold them up in turn. If it needs more than
-  a second it gets 422, and can be sent again. Saving it with the flag would hold up nobody.
-- **How large may an order be, and how many may run at once?** The spec sets no limits. The
-  1,000,000 tiles that are allowed here include cloudy and withdrawn ones, so the largest field can
-  only look through 100 passes. A customer's orders have no rate limit, and dozens of the largest at
-  once can keep other customers' orders waiting for seconds.
-- **Who may order?** The spec has no billing or sign-up. Here anyone can join, but can do nothing
-  until an admin gives them a role. A customer may then order any area. A name goes to whoever asks
-  first, even if it's an email address or a leaver's old name, so an admin should hear from the
-  person that they've joined before giving it a role.
+- **May an upgrade need more memory?** Here it may. The index that keeps uploads quick takes more
+  than the reserve that keeps withdrawals working, so an archive that filled memory before it had
+  that index needs a higher limit. README.md says how much.
 
 ## Rules that must always hold
 1. Every square that overlaps my field is in my manifest once, and no other square is.
@@ -53,3 +34,17 @@
 - A corner that repeats the one before it counts toward the quota, but not toward an order's 1,000.
 - A list starts from its first page if it doesn't recognize the cursor.
 - The last admin may delete their account. To get another, restart with a new `ADMIN_NAME`.
+
+### Decided by the owner
+- A square counts if it shares some area with the field, however little. One that's only grazed, at
+  an edge or a corner, doesn't.
+- A window is measured in UTC dates first, and then in time.
+- Only quality staff may download a withdrawn tile, and a withdrawal is final.
+- A new manifest never starts out flagged. If a chosen tile is withdrawn meanwhile, the order is
+  assembled again while other writes wait. If that needs more than a second it gets 422, and can be
+  sent again.
+- The limits on an order stay, and its 1,000,000 tiles include cloudy and withdrawn ones. There's no
+  rate limit.
+- An admin gives the roles, and names aren't confirmed. A name goes to whoever asks first, even an
+  email address or a leaver's old name, so an admin should hear from the person before giving it a
+  role. A customer may order any area.
