@@ -1,14 +1,13 @@
 # Notes
 
 ## Open questions about the spec
-- **May an upgrade need more memory?** Here it may. The index that keeps uploads quick takes more
-  than the reserve that keeps withdrawals working, so an archive that filled memory before it had
-  that index needs a higher limit. README.md says how much.
+None.
 
 ## Rules that must always hold
 1. Every square that overlaps my field is in my manifest once, and no other square is.
 2. Each of them has one tile of that square, from my dates, within my cloud limit and not withdrawn
-   when I ordered. A square is called unavailable only if it has no such tile.
+   when I ordered. A square is called unavailable only if it has no such tile or, if I gave a
+   `max_days`, none in my window.
 3. No narrower window of dates covers the same squares, and of those as narrow I get the newest.
 4. My manifest never changes, and nor does a tile's picture or label.
 5. A withdrawn tile is flagged in every manifest that used it.
@@ -17,12 +16,22 @@
 8. Once an ordinary withdrawal is acknowledged, the tile's twins (every tile with that square and
    those bytes) are withdrawn, always: also after a restart, and whichever uploads or orders raced it.
 9. A withdrawal takes no tile but the one that was named and, unless it's label only, its twins.
+10. My window never has more dates than my `max_days`, and no window within that limit would have
+    covered more of my squares. That holds too if my order is assembled again after a withdrawal.
+11. Each `why` was true when I ordered, and never changes.
+12. If the archive hasn't changed, ordering a choice gives me just the window and the number of tiles
+    that the preview showed.
 
 ## Other rules
 - A member has one role at a time. Being an admin isn't a role, and only lets one give roles.
 - A station's tiles stay when its account is deleted.
 - An upload takes about as long however many tiles share its square and time, or its square and bytes.
 - A `label_only` of null gets 400, like any other value but true or false.
+- "When I ordered" is the one moment, between the request and its reply, at which the order was
+  assembled. An upload, or a withdrawal of a tile that wasn't chosen, may land between then and the
+  reply, and doesn't change the window or a `why`.
+- A preview gets 400 even for a `max_days` of null, since the field is there.
+- A list of manifests doesn't show `max_days`, just as it doesn't show an order's other terms.
 - When the archive has filled the server's memory, uploads and orders get 507. A small reserve keeps
   withdrawals, changes of role and deletions working.
 - A member who is no longer a customer can't reach their manifests until they're one again.
@@ -48,3 +57,4 @@
 - An admin gives the roles, and names aren't confirmed. A name goes to whoever asks first, even an
   email address or a leaver's old name, so an admin should hear from the person before giving it a
   role. A customer may order any area.
+- An upgrade may need more memory, so long as README.md says how much.
