@@ -3,9 +3,9 @@ import error
 import time { Date }
 import ./labels { Label, Square }
 import ./outline { BadOutline, Corner }
-import ./picker { Candidate, is_acceptable, Terms, Windows }
+import ./picker { Candidate, is_acceptable, Terms, Why, Windows }
 import ./promises { is_usable, square_of, time_of }
-import ./state { Dates, Manifest, Place, place_of, State }
+import ./state { Dates, Manifest, Place, place_of, State, Unavailable }
 import ./window { is_no_worse, Window }
 
 part assembly_lemmas
@@ -38,7 +38,7 @@ pub fn assemble(state: State, corners: [Corner], terms: Terms) -> Manifest {
   squares = outline.squares_under(corners) catch BadOutline(why) { fail refusal(why) }
   found = candidates_for(state, squares, terms)
   choice = picker.choose(terms, found)
-  (tiles, unavailable) = sort_out(squares, choice.tiles)
+  (tiles, unavailable) = sort_out(terms, squares, found, choice.tiles)
   window = choice.windows.map(it => Dates {
     from: Date.from_day_number(it.days.first),
     to: Date.from_day_number(it.days.last),
@@ -167,6 +167,8 @@ spec fn ids_of(chosen: [Candidate?]) -> [Text] {
   if last is some(tile) { earlier + [tile.id] } else { earlier }
 }
 
+spec fn squares_of(unavailable: [Unavailable]) -> [Square] { unavailable.map(it => it.square()) }
+
 spec fn left_out(squares: [Square], chosen: [Candidate?]) -> [Square] {
   square = squares.last() else return []
   last = chosen.last() else return []
@@ -196,15 +198,26 @@ spec fn is_sorted_out(
 }
 
 // Returns the ids of the tiles that were chosen, and the squares that got none.
-fn sort_out(squares: [Square], chosen: [Candidate?]) -> (List<Text>, List<Square>) {
-  proved require squares.size == chosen.size
-  claim is_sorted_out(squares, chosen, result.0, result.1)
+fn sort_out(
+  terms: Terms,
+  squares: [Square],
+  found: [List<Candidate>],
+  chosen: [Candidate?],
+) -> (List<Text>, List<Unavailable>) {
+  proved require squares.size == found.size and squares.size == chosen.size
+  claim is_sorted_out(squares, chosen, result.0, squares_of(result.1))
 
-  var tiles = List<Text>(), unavailable = List<Square>()
+  var tiles = List<Text>(), unavailable = List<Unavailable>()
   for i, square in squares {
-    invariant tiles == ids_of(chosen[..i]) and unavailable == left_out(squares[..i], chosen[..i])
+    invariant tiles == ids_of(chosen[..i])
+    invariant squares_of(unavailable) == left_out(squares[..i], chosen[..i])
 
-    if chosen[i] is some(tile) { tiles.push(tile.id) } else { unavailable.push(square) }
+    if chosen[i] is some(tile) {
+      tiles.push(tile.id)
+    } else {
+      why = picker.why_unavailable(terms, found[i])
+      unavailable.push(Unavailable { x: square.x, y: square.y, why })
+    }
   }
 
   (tiles, unavailable)

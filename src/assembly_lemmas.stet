@@ -24,7 +24,7 @@ spec fn were_taken(state: State, steps: Steps) -> Bool {
         none => every tile in found[i] { not is_acceptable(manifest.terms, tile) }
       }
     })
-    and is_sorted_out(squares, chosen, manifest.tiles, manifest.unavailable)
+    and is_sorted_out(squares, chosen, manifest.tiles, squares_of(manifest.unavailable))
 }
 
 spec fn are_inside(chosen: [Candidate?], windows: Windows) -> Bool {
@@ -55,7 +55,7 @@ proof fn promises_are_kept(state: State, steps: Steps, windows: Windows?) {
   claim every id in manifest.tiles { is_usable(state, id, manifest.terms) }
   claim every id: Text {
     if is_usable(state, id, manifest.terms) and square_of(state, id) is some(square) {
-      not manifest.unavailable.has(square)
+      not squares_of(manifest.unavailable).has(square)
     }
   } by {
     unavailable_has_no_tile(state, steps, id)
@@ -127,7 +127,7 @@ proof fn each_square_is_listed_once(state: State, steps: Steps) {
 
   prove every square: Square {
     steps.manifest.tiles.count(id => square_of(state, id) == square)
-        + steps.manifest.unavailable.count(it => it == square)
+        + steps.manifest.unavailable.count(it => it.square() == square)
       == if steps.squares.has(square) { 1 } else { 0 }
   } by {
     counts_add_up(state, steps.squares, steps.chosen, square)
@@ -147,7 +147,7 @@ proof fn usable_is_found(state: State, steps: Steps, i: Int, id: Text) {
 proof fn unavailable_has_no_tile(state: State, steps: Steps, id: Text) {
   require were_taken(state, steps)
   claim if is_usable(state, id, steps.manifest.terms) and square_of(state, id) is some(square) {
-    not steps.manifest.unavailable.has(square)
+    not squares_of(steps.manifest.unavailable).has(square)
   }
 
   prove every i in 0..steps.squares.size {

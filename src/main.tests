@@ -235,7 +235,7 @@ test "a manifest has the tightest clear tiles, and names the squares that have n
     made = order(ann)
     expect made.status() == 201 and tile_ids(made) == [west[1], middle[1]]
     expect made.json_at("window") == `{"from":"2027-02-10","to":"2027-02-12"}`
-    expect made.json_at("unavailable") == `[{"x":2,"y":0}]`
+    expect made.json_at("unavailable") == `[{"x":2,"y":0,"why":"no_tile"}]`
     expect ann.get(made.text_at("tiles.1.url")).body == "picture of 1,0 at 12T14:00"
 
     // A better tile changes new manifests only.
@@ -373,7 +373,7 @@ test "a wrong label is corrected, and then the picture proves bad too" with scen
     haze = flag_of(ann, twin)
     expect haze.contains(`"haze"`) and flag_of(ann, corrected) == haze
     nothing = order_square(ann)
-    expect nothing.json_at("unavailable") == `[{"x":0,"y":0}]`
+    expect nothing.json_at("unavailable") == `[{"x":0,"y":0,"why":"withdrawn"}]`
     expect nothing.json_at("window") == "null"
 
     again = withdraw_label(quinn, twin)
@@ -405,7 +405,7 @@ test "the longest outline may be written with indentation" with scenarios {
   with_server(() => {
     corners = List.filled_by(999, i => "{" ".repeat(100)}[0.{i.zero_pad(3)},0.{5 + i % 2}]")
     made = order(member("ann", "customer"), "[{corners.join(",\n")},[0.5,0]]")
-    expect made.json_at("unavailable") == `[{"x":0,"y":0}]`
+    expect made.json_at("unavailable") == `[{"x":0,"y":0,"why":"no_tile"}]`
   })
 }
 
@@ -528,6 +528,52 @@ test "a member who leaves takes their manifests, but not their tiles or withdraw
 
 // A row of squares, which counts toward the quota along with its 4 corners.
 fn row_of(squares: Int) -> Text { "[[0,0],[{squares},0],[{squares},1],[0,1]]" }
+
+// Uploads a new picture of square x,0, and returns its id. `when` is in 2026, as in "11-03", and is
+// at 14:00 unless it has a time.
+fn add_2026_tile(station: TestClient, x: Int, when: Str, cloud: Str = "2") -> Text {
+  taken_at = if when.contains("T") { "2026-{when}Z" } else { "2026-{when}T14:00:00Z" }
+  path = "/tiles?x={x}&y=0&taken_at={taken_at}&cloud={cloud}"
+  created_id(station.call_with_bytes("POST", path, path))
+}
+
+// The body of an order for the squares 0,0 to 3,0, up to the end of November 2026.
+fn field_body(from: Str = "11-01") -> Text {
+  "\{\"outline\":{row_of(4)},\"from\":\"2026-{from}\",\"to\":\"2026-11-30\",\"max_cloud\":10}"
+}
+
+fn order_field(client: TestClient) -> Reply { client.post("/manifests", field_body()) }
+
+// Each unavailable square's x and reason, as in "1 too_cloudy, 3 no_tile".
+fn reasons(manifest: Reply) -> Text {
+  List
+    .filled_by(manifest.int_at("unavailable.size"), i => {
+      "{manifest.int_at("unavailable.{i}.x")} {manifest.text_at("unavailable.{i}.why")}"
+    })
+    .join(", ")
+}
+
+test "an unavailable square says why, and that never changes" with scenarios {
+  with_server(() => {
+    (station, quinn) = (member("station", "station"), member("quinn", "quality"))
+    ann = member("ann", "customer")
+    (clear, cloudy) =
+      (add_2026_tile(station, 0, "11-05", "10"), add_2026_tile(station, 1, "11-05", "10.01"))
+    expect withdraw(quinn, add_2026_tile(station, 1, "11-05")).status() == 200
+    expect withdraw_label(quinn, add_2026_tile(station, 2, "11-05", "40")).status() == 200
+    _ = add_2026_tile(station, 3, "10-31")
+    made = order_field(ann)
+    expect tile_ids(made) == [clear] and reasons(made) == "1 too_cloudy, 2 withdrawn, 3 no_tile"
+
+    late = add_2026_tile(station, 3, "11-05")
+    expect withdraw(quinn, cloudy).status() == 200
+    kill()
+    start([])
+    expect ann.get("/manifests/{made.text_at("id")}").body == made.body
+    again = order_field(ann)
+    expect tile_ids(again) == [clear, late] and reasons(again) == "1 withdrawn, 2 withdrawn"
+  })
+}
 
 test "an order past the quota is refused, until a manifest is deleted" with scenarios {
   set_time_limit(5m)
@@ -776,6 +822,14 @@ fn rank(way: [ModelTile]) -> (Int, Int, Int, Int, Int, Int) {
   )
 }
 
+// Takes an unavailable square's tiles from the order's dates.
+fn modeled_why(tiles: [ModelTile]) -> Str {
+  standing = tiles.filter(it => it.withdrawn is none)
+  if tiles.is_empty() { return "no_tile" }
+  if standing.is_empty() { return "withdrawn" }
+  if standing.all(it => it.cloud > 10) { "too_cloudy" } else { "outside_window" }
+}
+
 // Orders the squares from left,0 to right,0, and checks the answer.
 fn order_as_modeled(
   client: TestClient,
@@ -791,7 +845,8 @@ fn order_as_modeled(
       it => it.x == x and from <= it.day <= to and it.cloud <= 10 and it.withdrawn is none
     )
     if usable.is_empty() {
-      unavailable.push("\{\"x\":{x},\"y\":0}")
+      in_dates = tiles.filter(it => it.x == x and from <= it.day <= to)
+      unavailable.push("\{\"x\":{x},\"y\":0,\"why\":\"{modeled_why(in_dates)}\"}")
     } else {
       ways = ways.flat_map(way => usable.map(tile => way + [tile]))
     }

@@ -8,10 +8,10 @@ import server/saved_state { Tx }
 import server/verbs { Verbs }
 import ./access
 import ./assembly
-import ./labels { CloudCover, Square }
+import ./labels { CloudCover }
 import ./outline { Corner }
 import ./picker { Terms }
-import ./state { database, Dates, Manifest, Saved, State }
+import ./state { database, Dates, Manifest, Saved, State, Unavailable }
 import ./tiles { PageSize, TileView }
 
 pub fn add_routes(edit router: http.Router<Text>) {
@@ -31,7 +31,7 @@ data ManifestView {
   max_cloud: CloudCover,
   window: Dates?,
   tiles: List<TileView>,
-  unavailable: List<Square>,
+  unavailable: List<Unavailable>,
   withdrawn_count: Int,
 }
 

@@ -1,5 +1,6 @@
 // Chooses a tile for each square of an order. It narrows twice: first to the fewest dates, and then
 // within those dates to the shortest time, so that two passes on one day aren't mixed needlessly.
+import json { Json }
 import time { Date }
 import ./labels { CloudCover }
 import ./window { covers, is_no_worse, Tick, tightest, Window }
@@ -16,6 +17,17 @@ pub data Windows { days: Window, span: Window }
 // `tiles` has an item for each square, which is none if that square is unavailable. If they all
 // are, there are no windows.
 pub data Choice { windows: Windows?, tiles: List<Candidate?> }
+
+// Why a square got no tile.
+pub type Why = outside_window | too_cloudy | withdrawn | no_tile
+pub Why is Json
+
+// Takes the candidates, from the order's dates alone, of a square that got no tile.
+pub fn why_unavailable(terms: Terms, candidates: [Candidate]) -> Why {
+  if candidates.any(tile => terms.accept(tile)) { return :outside_window }
+  if candidates.any(tile => not tile.is_withdrawn) { return :too_cloudy }
+  if candidates.is_empty() { :no_tile } else { :withdrawn }
+}
 
 // Takes each square's candidates, in any order.
 pub fn choose(terms: Terms, squares: [List<Candidate>]) -> Choice {

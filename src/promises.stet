@@ -39,7 +39,7 @@ pub spec fn is_usable(state: State, id: Text, terms: Terms) -> Bool {
 pub spec fn lists_each_square_once(state: State, manifest: Manifest) -> Bool {
   every square: Square {
     manifest.tiles.count(id => square_of(state, id) == square)
-        + manifest.unavailable.count(it => it == square)
+        + manifest.unavailable.count(it => it.square() == square)
       == if overlaps(manifest.outline, square) { 1 } else { 0 }
   }
 }
@@ -51,7 +51,7 @@ pub spec fn has_only_usable_tiles(state: State, manifest: Manifest) -> Bool {
 pub spec fn withholds_no_square(state: State, manifest: Manifest) -> Bool {
   every id: Text {
     if state.tiles.row(id) is some(tile) and is_usable(state, id, manifest.terms) {
-      not manifest.unavailable.has(tile.label.square)
+      every missing in manifest.unavailable { missing.square() != tile.label.square }
     }
   }
 }

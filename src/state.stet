@@ -5,9 +5,9 @@ import server/attachments
 import server/private_rows { Private }
 import server/saved_state { Tx }
 import server/store
-import ./labels { Label, Square }
+import ./labels { GridIndex, Label, Square }
 import ./outline { Corner }
-import ./picker { Terms }
+import ./picker { Terms, Why }
 
 // The library's role for an admin. It's apart from a `Role`, which an admin hands out.
 pub const admin_role = 1
@@ -51,13 +51,19 @@ pub data Withdrawal { at: Moment, by: Text, reason: Reason }
 pub data Dates { from: Date, to: Date }
 pub Dates is Json
 
+// A square that got no tile. It has no `why` if its manifest is from before they were saved.
+pub data Unavailable { x: GridIndex, y: GridIndex, why: Why? }
+pub Unavailable is Json { writes_null = true }
+
+pub spec fn Unavailable.square(self) -> Square { Square { x: @x, y: @y } }
+
 // An order and its answer. `tiles` has their ids, and there's no window if it's empty.
 pub data Manifest {
   outline: List<Corner>,
   terms: Terms,
   window: Dates?,
   tiles: List<Text>,
-  unavailable: List<Square>,
+  unavailable: List<Unavailable>,
 }
 
 pub data Saved { created_at: Moment, manifest: Manifest }

@@ -1,5 +1,6 @@
 // Starts the built server and calls it, for the scripts here and in slow/.
 import exec
+import io
 import json { Json }
 import settings
 import time
@@ -13,6 +14,15 @@ pub data Square is Json { x: Int, y: Int }
 pub data Manifest is Json { id: Text, tiles: List<Tile>, unavailable: List<Square> }
 
 const password = "a long password"
+
+// Writes an embedded data folder where the server will look for it.
+pub fn restore(files: [(Str, [u8])]) {
+  folder: Path = "data"
+  io.make_folders("{folder}/blobs")
+  for (name, contents) in files {
+    io.save(folder.inside(name) else panic("that's a file's name"), contents)
+  }
+}
 
 // Starts the server, and waits until it says that it's ready.
 pub fn start(more_settings: List<exec.EnvVar> = []) -> exec.Child {

@@ -1,10 +1,9 @@
 // Starts the built server on data from before withdrawals took twins. The server of commit b43ba33
 // wrote old_data/: the members of api.stet, and two twins, of which the second was withdrawn.
 import exec
-import io
 import json { Json }
 import web
-import ./api { check, order, signed_in, start, Tile }
+import ./api { check, order, restore, signed_in, start, Tile }
 
 const old_data = embed "old_data/"
 const first = "0664853922aa293c515523acd27486f1"
@@ -17,12 +16,7 @@ fn reason_of(client: web.Client, id: Str) -> Text? {
 }
 
 fn main() {
-  folder: Path = "data"
-  io.make_folders("{folder}/blobs")
-  for (name, contents) in old_data {
-    io.save(folder.inside(name) else panic("that's a file's name"), contents)
-  }
-
+  restore(old_data)
   server = start()
   (quality, customer) = (signed_in("/login", "quality"), signed_in("/login", "customer"))
 

@@ -1,0 +1,41 @@
+// Starts the built server on data from before manifests had `why` and `max_days`. The server of
+// commit 19e146a wrote old_manifest/: a station, a customer, a tile of square 0,0 and one manifest.
+import exec
+import json
+import ./api { check, restore, signed_in, start }
+
+const old_data = embed "old_manifest/"
+const id = "066489132bb6a8b109df7b98f209a352"
+const tile = "066489132b9f392a9b7f59808fd2d71f"
+
+const order = """
+  \{"outline":[[0,0],[4,0],[4,1],[0,1]],"from":"2026-11-01","to":"2026-11-30","max_cloud":10}
+  """
+
+fn unavailable(why: Str) -> Text {
+  "[{[1, 2, 3].map(x => "\{\"x\":{x},\"y\":0,\"why\":{why}}").join(",")}]"
+}
+
+fn main() {
+  restore(old_data)
+
+  // The second start reads what the upgrade left, with a new manifest beside the old one.
+  for _ in 0..2 {
+    server = start()
+    customer = signed_in("/login", "customer")
+    kept = json.parse(customer.get("/manifests/{id}").body)
+    check(kept.at("id").text() == id, "the id changed")
+    check(kept.at("created_at").text() == "2027-01-08T06:29:15.193Z", "the time changed")
+    check(
+      kept.at("window").json() == `{"from":"2026-11-03","to":"2026-11-03"}`,
+      "the window changed",
+    )
+    check(kept.at("tiles").item(0).at("id").text() == tile, "the tile changed")
+    check(kept.at("unavailable").json() == unavailable("null"), "the old squares are wrong")
+
+    made = json.parse(customer.post("/manifests", :json(order)).body)
+    check(made.at("tiles").json() == kept.at("tiles").json(), "a new order has other tiles")
+    check(made.at("unavailable").json() == unavailable(`"no_tile"`), "the new squares are wrong")
+    check(exec.stop(server, :term, 10s) is :exited(0), "the server didn't stop cleanly")
+  }
+}
