@@ -1,6 +1,7 @@
 // Turns an order into a manifest, from the tiles that are in the archive now.
 import error
 import time { Date }
+import ./coverage { MaxDays }
 import ./labels { Label, Square }
 import ./outline { BadOutline, Corner }
 import ./picker { Candidate, is_acceptable, Terms, Why, Windows }
@@ -18,15 +19,19 @@ spec fn is_in_dates(label: Label, terms: Terms) -> Bool {
   terms.from.start_of_day() <= label.taken_at < terms.to.start_of_day() + 24h
 }
 
-pub fn assemble(state: State, corners: [Corner], terms: Terms) -> Manifest {
+pub fn assemble(state: State, corners: [Corner], terms: Terms, max_days: MaxDays?) -> Manifest {
   // It answers the order that it was given, square by square.
-  claim if succeeds { result.outline == corners and result.terms == terms }
+  claim if succeeds {
+    result.outline == corners and result.terms == terms and result.max_days == max_days
+  }
+
   claim if succeeds { promises.lists_each_square_once(state, result) }
 
   // A customer is never given a tile that's withdrawn, too cloudy or from other dates.
   claim if succeeds { promises.has_only_usable_tiles(state, result) }
 
-  // Nor are they told that a square is unavailable when the archive has a tile for it.
+  // Nor are they told that a square is unavailable when the archive has a tile for it, unless their
+  // limit leaves that outside the window.
   claim if succeeds { promises.withholds_no_square(state, result) }
 
   // No other tiles in the archive would have made a tighter window, or one as tight and newer.
@@ -37,14 +42,14 @@ pub fn assemble(state: State, corners: [Corner], terms: Terms) -> Manifest {
 
   squares = outline.squares_under(corners) catch BadOutline(why) { fail refusal(why) }
   found = candidates_for(state, squares, terms)
-  choice = picker.choose(terms, found)
+  choice = picker.choose(terms, found, max_days)
   (tiles, unavailable) = sort_out(terms, squares, found, choice.tiles)
   window = choice.windows.map(it => Dates {
     from: Date.from_day_number(it.days.first),
     to: Date.from_day_number(it.days.last),
   })
 
-  manifest = Manifest { outline: corners, terms, window, tiles, unavailable }
+  manifest = Manifest { outline: corners, terms, max_days, window, tiles, unavailable }
   proof promises_are_kept(
     state,
     Steps { squares, found, chosen: choice.tiles, manifest },
@@ -60,7 +65,9 @@ pub fn without_withdrawn(state: State, draft: Manifest) -> Manifest {
   }
 
   claim if succeeds {
-    result.outline == draft.outline and result.terms == draft.terms
+    result.outline == draft.outline
+      and result.terms == draft.terms
+      and result.max_days == draft.max_days
   }
 
   claim if every id in draft.tiles { state.withdrawal_of(id) is none } {
@@ -72,7 +79,7 @@ pub fn without_withdrawn(state: State, draft: Manifest) -> Manifest {
   if state.withdrawn_count(draft) == 0 {
     draft
   } else {
-    assemble(state, draft.outline, draft.terms)
+    assemble(state, draft.outline, draft.terms, draft.max_days)
   }
 }
 

@@ -21,10 +21,10 @@ fn withdraw(edit state: State, id: Str, with_twins: Bool) {
 }
 
 // Orders the squares -1,0 and 0,0.
-fn order(state: State, from: Str, to: Str) -> Manifest {
+fn order(state: State, from: Str, to: Str, max_days: MaxDays? = none) -> Manifest {
   dates = [from, to].map(it => Date.parse(it) else panic("that's a date"))
   corners = json.decode<List<Corner>>("[[-1,0],[1,0],[1,1],[-1,1]]")
-  assemble(state, corners, Terms { from: dates[0], to: dates[1], max_cloud: 0 })
+  assemble(state, corners, Terms { from: dates[0], to: dates[1], max_cloud: 0 }, max_days)
 }
 
 test "an order finds its own squares' tiles, to the very ends of its dates" {
@@ -50,6 +50,20 @@ test "a tile that's withdrawn while an order is being assembled isn't used" {
 
   withdraw(edit state, "newer", with_twins: each(false, true))
   expect without_withdrawn(state, draft).tiles == ["older"]
+}
+
+test "an order that's assembled again keeps its limit" {
+  var state = State {}
+  add_tile(edit state, "west", -1, 0, "2027-02-09T14:00:00Z")
+  add_tile(edit state, "far", 0, 0, "2027-02-01T14:00:00Z")
+  add_tile(edit state, "near", 0, 0, "2027-02-08T14:00:00Z")
+  draft = order(state, "2027-02-01", "2027-02-28", max_days: 2)
+  expect draft.tiles == ["west", "near"]
+
+  withdraw(edit state, "near", with_twins: each(false, true))
+  again = without_withdrawn(state, draft)
+  expect again.tiles == ["west"] and again.max_days == 2
+  expect again.unavailable == [Unavailable { x: 0, y: 0, why: :outside_window }]
 }
 
 test "an order's squares may have 1,000,000 tiles in its dates, and no more" {
@@ -81,7 +95,8 @@ test "the index finds the same tiles as a scan of the whole archive" (seed: u32)
   }
 
   manifest = order(state, "2027-02-03", "2027-02-05")
-  expect manifest.tiles == picker.choose(manifest.terms, scanned).tiles.filter_map(it => it?.id)
+  expect manifest.tiles
+    == picker.choose(manifest.terms, scanned, none).tiles.filter_map(it => it?.id)
   expect manifest.tiles.size + manifest.unavailable.size == 2
 }
 
@@ -95,12 +110,12 @@ fn add_numbered_tile(edit state: State, number: Int, x: Int, second: Int) {
 }
 
 // Orders a row of squares from 0,0, on any day of 1970.
-fn order_in_scaled_memory(state: State, width: Int) -> Manifest {
+fn order_in_scaled_memory(state: State, width: Int, max_days: MaxDays? = none) -> Manifest {
   corners = json.decode<List<Corner>>("[[0,0],[{width},0],[{width},1],[0,1]]")
   terms = Terms { from: Date.from_day_number(0), to: Date.from_day_number(364), max_cloud: 0 }
   tasks.isolated(
     limits: tasks.Limits { memory: scaled_memory },
-    () => assemble(state, corners, terms),
+    () => assemble(state, corners, terms, max_days),
   )
 }
 
@@ -126,5 +141,7 @@ test "an order fits in a request's memory, however its tiles lie" {
     width += 2
   }
 
-  expect order_in_scaled_memory(state, width).tiles.size == width
+  for max_days in [none, some(60)] {
+    expect order_in_scaled_memory(state, width, max_days).tiles.size == width
+  }
 }

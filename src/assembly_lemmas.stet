@@ -82,7 +82,9 @@ spec fn is_best(steps: Steps, windows: Windows) -> Bool {
   are_inside(steps.chosen, windows)
     and (any item in steps.chosen { item is not none })
     and (every rival: Window {
-      if picker.days_serve(rival, terms, steps.found) { is_no_worse(windows.days, rival) }
+      if picker.days_serve(rival, windows.days, terms, steps.found) {
+        is_no_worse(windows.days, rival)
+      }
     })
     and (every rival: Window {
       if picker.span_serves(rival, windows.days, terms, steps.found) {
@@ -105,7 +107,7 @@ proof fn tightest_in_archive(state: State, steps: Steps, windows: Windows) {
   prove every rival: Window {
     if promises.days_serve(state, steps.manifest, rival) { is_no_worse(windows.days, rival) }
   } by {
-    stand_ins_serve_days(state, steps, rival)
+    stand_ins_serve_days(state, steps, windows.days, rival)
   }
 
   prove every rival: Window {
@@ -191,11 +193,11 @@ proof fn stand_in_serves(state: State, steps: Steps, days: Window, span: Window,
   if steps.chosen[i] is some(chosen) { prove steps.manifest.tiles.has(chosen.id) }
 }
 
-proof fn stand_ins_serve_days(state: State, steps: Steps, days: Window) {
-  require were_taken(state, steps) and promises.days_serve(state, steps.manifest, days)
-  claim picker.days_serve(days, steps.manifest.terms, steps.found)
+proof fn stand_ins_serve_days(state: State, steps: Steps, days: Window, rival: Window) {
+  require were_taken(state, steps) and promises.days_serve(state, steps.manifest, rival)
+  claim picker.days_serve(rival, days, steps.manifest.terms, steps.found)
 
-  stand_ins_serve(state, steps, days, Window { first: -(1 << 59), last: 1 << 59 })
+  stand_ins_serve(state, steps, rival, Window { first: -(1 << 59), last: 1 << 59 })
 }
 
 proof fn tiles_are_inside(state: State, steps: Steps, windows: Windows) {

@@ -214,9 +214,17 @@ test "staff page through a square's tiles, newest first" with scenarios {
 // It overlaps the squares 0,0 and 1,0 and 2,0.
 const strip = "[[0.5,0.2],[2.5,0.2],[2.5,0.8],[0.5,0.8]]"
 
-fn order(client: TestClient, outline: Str = strip, from: Str = "02", to: Str = "20") -> Reply {
+fn order_body(outline: Str, from: Str, to: Str) -> Text {
   dates = `"from":"2027-02-` + from + `","to":"2027-02-` + to + `"`
-  client.post("/manifests", `{"outline":` + outline + "," + dates + `,"max_cloud":10}`)
+  `{"outline":` + outline + "," + dates + `,"max_cloud":10}`
+}
+
+fn with_limit(body: Str, max_days: Str) -> Text {
+  "{body.trim_suffix("}")},\"max_days\":{max_days}}"
+}
+
+fn order(client: TestClient, outline: Str = strip, from: Str = "02", to: Str = "20") -> Reply {
+  client.post("/manifests", order_body(outline, from, to))
 }
 
 fn tile_ids(manifest: Reply) -> List<Text> {
@@ -544,6 +552,14 @@ fn field_body(from: Str = "11-01") -> Text {
 
 fn order_field(client: TestClient) -> Reply { client.post("/manifests", field_body()) }
 
+fn order_within(client: TestClient, max_days: Str, from: Str = "11-01") -> Reply {
+  client.post("/manifests", with_limit(field_body(from), max_days))
+}
+
+fn dates_in_2026(from: Str, to: Str) -> Text {
+  json.object().put("from", "2026-{from}").put("to", "2026-{to}").finish()
+}
+
 // Each unavailable square's x and reason, as in "1 too_cloudy, 3 no_tile".
 fn reasons(manifest: Reply) -> Text {
   List
@@ -575,6 +591,90 @@ test "an unavailable square says why, and that never changes" with scenarios {
   })
 }
 
+// Returns the ids, in this order.
+fn add_scattered_tiles(station: TestClient) -> List<Text> {
+  [(0, "03"), (0, "10"), (1, "03"), (1, "12"), (2, "12"), (3, "25")].map(
+    ((x, day)) => add_2026_tile(station, x, "11-{day}")
+  )
+}
+
+test "a limit trades squares for closer dates" with scenarios {
+  with_server(() => {
+    ann = member("ann", "customer")
+    ids = add_scattered_tiles(member("station", "station"))
+    for limit in ["1", "2"] {
+      made = order_within(ann, limit)
+      expect made.json_at("max_days") == limit and tile_ids(made) == [ids[3], ids[4]]
+      expect made.json_at("window") == dates_in_2026("11-12", "11-12")
+      expect reasons(made) == "0 outside_window, 3 outside_window"
+    }
+
+    for limit in ["3", "15"] {
+      made = order_within(ann, limit)
+      expect made.json_at("max_days") == limit and tile_ids(made) == [ids[1], ids[3], ids[4]]
+      expect made.json_at("window") == dates_in_2026("11-10", "11-12")
+      expect reasons(made) == "3 outside_window"
+    }
+
+    for limit in ["16", "60", "null", "left out"] {
+      made = if limit == "left out" { order_field(ann) } else { order_within(ann, limit) }
+      expect made.json_at("max_days") == limit.replace("left out", "null")
+      expect made.json_at("window") == dates_in_2026("11-10", "11-25")
+      expect tile_ids(made) == [ids[1], ids[3], ids[4], ids[5]] and reasons(made) == ""
+    }
+  })
+}
+
+test "a withdrawal moves the window of a new order, and only flags an old one" with scenarios {
+  with_server(() => {
+    (ann, quinn) = (member("ann", "customer"), member("quinn", "quality"))
+    ids = add_scattered_tiles(member("station", "station"))
+    made = order_within(ann, "3")
+    flagged = withdraw(quinn, ids[4]).body
+    expect ann.get("/manifests/{made.text_at("id")}").body
+      == made.body
+        .replace(made.json_at("tiles.2"), flagged)
+        .replace(`"withdrawn_count":0`, `"withdrawn_count":1`)
+
+    again = order_within(ann, "3")
+    expect again.json_at("window") == dates_in_2026("11-03", "11-03")
+    expect tile_ids(again) == [ids[0], ids[2]] and reasons(again) == "2 withdrawn, 3 outside_window"
+  })
+}
+
+test "a limit counts UTC dates, and the span within them is the shortest" with scenarios {
+  with_server(() => {
+    (station, ann) = (member("station", "station"), member("ann", "customer"))
+    (before, after) =
+      (add_2026_tile(station, 0, "11-03T23:59:59"), add_2026_tile(station, 1, "11-04T00:00:00"))
+    one_day = order_within(ann, "1")
+    expect one_day.json_at("window") == dates_in_2026("11-04", "11-04")
+    expect reasons(one_day) == "0 outside_window, 2 no_tile, 3 no_tile"
+    expect tile_ids(order_within(ann, "2")) == [before, after]
+
+    ids = [(0, "11-02T10:00:00"), (0, "11-02T14:00:00"), (1, "11-02T10:00:05"), (2, "11-20")].map(
+      ((x, when)) => add_2026_tile(station, x, when)
+    )
+    made = order_within(ann, "2")
+    expect made.json_at("window") == dates_in_2026("11-02", "11-02")
+    expect tile_ids(made) == [ids[0], ids[2]] and reasons(made) == "2 outside_window, 3 no_tile"
+  })
+}
+
+test "a limit is 1 to 60, and needs no tiles" with scenarios {
+  with_server(() => {
+    ann = member("ann", "customer")
+    for limit in ["0", "61", "-1", "1.5", "1e30", `"3"`] {
+      expect order_within(ann, limit).status() == 400
+    }
+
+    expect ann.get("/manifests").int_at("manifests.size") == 0
+    nothing = order_within(ann, "1")
+    expect nothing.json_at("window") == "null"
+    expect reasons(nothing) == "0 no_tile, 1 no_tile, 2 no_tile, 3 no_tile"
+  })
+}
+
 test "an order past the quota is refused, until a manifest is deleted" with scenarios {
   set_time_limit(5m)
   with_server(() => {
@@ -602,6 +702,26 @@ test "an order that races a withdrawal either avoids the tile or flags it" with 
       shown = customer.get("/manifests/{replies[i].text_at("id")}")
       is_flagged = shown.int_at("withdrawn_count") == 1
       expect tile_ids(shown) == [if is_flagged { bad } else { older }]
+    }
+  })
+}
+
+test "an order that races a withdrawal keeps its limit, and its reasons fit its tiles"
+    with scenarios {
+  with_server(() => {
+    (ann, quinn) = (member("ann", "customer"), member("quinn", "quality"))
+    ids = add_scattered_tiles(member("station", "station"))
+    replies = simulate(only: [], () => {
+      tasks.map_index(2, i => if i == 0 { order_within(ann, "3") } else { withdraw(quinn, ids[4]) })
+    })
+
+    shown = ann.get("/manifests/{replies[0].text_at("id")}")
+    expect shown.int_at("max_days") == 3
+    if shown.int_at("withdrawn_count") == 1 {
+      expect tile_ids(shown) == [ids[1], ids[3], ids[4]] and reasons(shown) == "3 outside_window"
+    } else {
+      expect tile_ids(shown) == [ids[0], ids[2]]
+      expect reasons(shown) == "2 withdrawn, 3 outside_window"
     }
   })
 }
@@ -716,6 +836,7 @@ fn set_up_customer(name: Str) -> Customer {
   tile = send_tile(station, 0, 0, "03T14:00", "0", codec.hex(name)).text_at("id")
   _ = owner.get("/tiles/{tile}/image")
   _ = order(owner)
+  _ = order_within(owner, "3")
   quality = member("{name}-quality", "quality")
   _ = withdraw(quality, send_tile(station, 0, 0, "04T14:00", "0", codec.hex(name)).text_at("id"))
   _ = quality.get("/tiles?x=0&y=0")
@@ -737,7 +858,8 @@ test "no sequence of requests breaks a rule" (seed: request_search.Seed) with sc
 }
 
 // The model is a plain list of tiles. It answers an order by trying every way of giving each square
-// a tile, and ranking them. There are few times and places, so ties are common.
+// a tile or none, and ranking those that are within its limit. There are few times and places, so
+// ties are common.
 type Column = Int where -1 <= it <= 1
 type Day = Int where 1 <= it <= 4
 type Hour = Int where it == 0 or it == 23
@@ -749,7 +871,7 @@ type Image = striped | blank | fresh
 type Step =
   | upload(Column, Day, Hour, Cloud, Image)
   | withdraw(which: u8, label_only: Bool)
-  | order(Column, Column, Day, Day)
+  | order(Column, Column, Day, Day, max_days: Day?)
   | lose_power
 
 type Steps = List<Step> where it.size <= 30
@@ -808,11 +930,12 @@ fn withdraw_as_modeled(
   expect reply.text_at("withdrawn.reason") == tiles[at].withdrawn
 }
 
-fn rank(way: [ModelTile]) -> (Int, Int, Int, Int, Int, Int) {
+fn rank(way: [ModelTile]) -> (Int, Int, Int, Int, Int, Int, Int) {
   days = way.map(it => it.day).sorted()
   hours = way.map(it => it.day * 24 + it.hour).sorted()
   last = way.size - 1
   (
+    -way.size,
     days[last] - days[0],
     -days[last],
     hours[last] - hours[0],
@@ -820,6 +943,22 @@ fn rank(way: [ModelTile]) -> (Int, Int, Int, Int, Int, Int) {
     -hours.sum(),
     -way.sum(it => it.number),
   )
+}
+
+// Takes each square's tiles from the order's dates.
+fn modeled_choice(squares: [List<ModelTile>], max_days: Int?) -> List<ModelTile> {
+  var ways: List<List<ModelTile>> = [[]]
+  for tiles in squares {
+    usable = tiles.filter(it => it.cloud <= 10 and it.withdrawn is none)
+    ways = ways + ways.flat_map(way => usable.map(tile => way + [tile]))
+  }
+
+  ways.retain(way => not way.is_empty())
+  if max_days is some(limit) {
+    ways.retain(way => way.all(a => way.all(b => a.day - b.day < limit)))
+  }
+
+  ways.min_by(way => rank(way)) else []
 }
 
 // Takes an unavailable square's tiles from the order's dates.
@@ -838,23 +977,23 @@ fn order_as_modeled(
   right: Int,
   from: Int,
   to: Int,
+  max_days: Int?,
 ) -> Reply {
-  var ways: List<List<ModelTile>> = [[]], unavailable = List<Text>()
+  squares = List.filled_by(right + 1 - left, i => {
+    tiles.filter(it => it.x == left + i and from <= it.day <= to)
+  })
+
+  best = modeled_choice(squares, max_days)
+  var unavailable = List<Text>()
   for x in left..=right {
-    usable = tiles.filter(
-      it => it.x == x and from <= it.day <= to and it.cloud <= 10 and it.withdrawn is none
-    )
-    if usable.is_empty() {
-      in_dates = tiles.filter(it => it.x == x and from <= it.day <= to)
-      unavailable.push("\{\"x\":{x},\"y\":0,\"why\":\"{modeled_why(in_dates)}\"}")
-    } else {
-      ways = ways.flat_map(way => usable.map(tile => way + [tile]))
-    }
+    if best.any(it => it.x == x) { continue }
+    unavailable.push("\{\"x\":{x},\"y\":0,\"why\":\"{modeled_why(squares[x - left])}\"}")
   }
 
-  best = if ways[0].is_empty() { [] } else { ways.min_by(way => rank(way)) else [] }
   outline = "[[{left}.000000,0.250000],[{right + 1}.000000,0.500000],[{left}.000000,0.750000]]"
-  made = order(client, outline, "0{from}", "0{to}")
+  (body, limit) = (order_body(outline, "0{from}", "0{to}"), json.encode(max_days))
+  made = client.post("/manifests", with_limit(body, limit))
+  expect made.json_at("max_days") == limit
   expect made.json_at("outline") == outline and made.json_at("max_cloud") == "10.00"
   expect made.text_at("from") == "2027-02-0{from}" and made.text_at("to") == "2027-02-0{to}"
   expect tile_ids(made) == best.map(it => it.id)
@@ -871,7 +1010,7 @@ test "the server agrees with a plain list of tiles" (steps: Steps) with scenario
     (station, quinn) = (member("station", "station"), member("quinn", "quality"))
     ann = member("ann", "customer")
     var tiles = List<ModelTile>(), manifests = List<Reply>()
-    for number, step in steps + [:order(-1, 1, 1, 4)] {
+    for number, step in steps + [:order(-1, 1, 1, 4, none), :order(-1, 1, 1, 4, 2)] {
       match step {
         :upload(x, day, hour, cloud, kind) => {
           image = if kind is :fresh { "picture {number}" } else { "{kind.name}" }
@@ -881,8 +1020,9 @@ test "the server agrees with a plain list of tiles" (steps: Steps) with scenario
         :withdraw(which, label_only) => if not tiles.is_empty() {
           withdraw_as_modeled(quinn, edit tiles, which % tiles.size, "reason {number}", label_only)
         }
-        :order(a, b, c, d) =>
-          manifests.push(order_as_modeled(ann, tiles, min(a, b), max(a, b), min(c, d), max(c, d)))
+        :order(a, b, c, d, max_days) => manifests.push(
+          order_as_modeled(ann, tiles, min(a, b), max(a, b), min(c, d), max(c, d), max_days)
+        )
         :lose_power => {
           power_loss()
           start([])
@@ -905,7 +1045,9 @@ test "the server agrees with a plain list of tiles" (steps: Steps) with scenario
     for at, made in manifests.reversed() {
       shown = ann.get("/manifests/{made.text_at("id")}")
       expect tile_ids(shown) == tile_ids(made)
-      for field in ["created_at", "outline", "from", "to", "max_cloud", "window", "unavailable"] {
+      for field in [
+        "created_at", "outline", "from", "to", "max_cloud", "max_days", "window", "unavailable",
+      ] {
         expect shown.json_at(field) == made.json_at(field)
       }
 

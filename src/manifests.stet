@@ -8,6 +8,7 @@ import server/saved_state { Tx }
 import server/verbs { Verbs }
 import ./access
 import ./assembly
+import ./coverage { MaxDays }
 import ./labels { CloudCover }
 import ./outline { Corner }
 import ./picker { Terms }
@@ -29,6 +30,7 @@ data ManifestView {
   from: Date,
   to: Date,
   max_cloud: CloudCover,
+  max_days: MaxDays?,
   window: Dates?,
   tiles: List<TileView>,
   unavailable: List<Unavailable>,
@@ -55,9 +57,10 @@ fn view(state: State, id: Str, saved: Saved) -> ManifestView {
   claim result.outline == saved.manifest.outline
   claim Terms { from: result.from, to: result.to, max_cloud: result.max_cloud }
     == saved.manifest.terms
+  claim result.max_days == saved.manifest.max_days
   claim result.window == saved.manifest.window and result.unavailable == saved.manifest.unavailable
 
-  Manifest { terms, window, unavailable, .. } = saved.manifest
+  Manifest { terms, max_days, window, unavailable, .. } = saved.manifest
   ManifestView {
     id,
     created_at: saved.created_at,
@@ -65,6 +68,7 @@ fn view(state: State, id: Str, saved: Saved) -> ManifestView {
     from: terms.from,
     to: terms.to,
     max_cloud: terms.max_cloud,
+    max_days,
     window,
     tiles: saved.manifest.tiles.map(
       tile => tiles.view(state, tile) else panic("tiles are never removed")
@@ -125,20 +129,25 @@ pub fn others_manifests_are_hidden(
   proof_only(identical(before, after))
 }
 
-data Order is Json { outline: List<Corner>, from: Date, to: Date, max_cloud: CloudCover }
+data Order is Json {
+  outline: List<Corner>,
+  from: Date,
+  to: Date,
+  max_cloud: CloudCover,
+  max_days: MaxDays?,
+}
 
-spec fn is_for(order: Order, corners: [Corner], terms: Terms) -> Bool {
-  corners == order.outline
-    and terms.from == order.from
-    and terms.to == order.to
-    and terms.max_cloud == order.max_cloud
+spec fn is_for(order: Order, draft: Manifest) -> Bool {
+  draft.outline == order.outline
+    and draft.terms.from == order.from
+    and draft.terms.to == order.to
+    and draft.terms.max_cloud == order.max_cloud
+    and draft.max_days == order.max_days
 }
 
 fn create(caller: SignedIn<Text>, request: Request, order: Order) -> Response {
   // What's saved was assembled from the outline and the terms that were sent.
-  claim before save(_, _, draft) {
-    is_for(order, draft.outline, draft.terms) and assembly.assemble returned draft
-  }
+  claim before save(_, _, draft) { is_for(order, draft) and assembly.assemble returned draft }
 
   error.check(order.from <= order.to, "`from` is after `to`.", code: "bad_dates")
   terms = Terms { from: order.from, to: order.to, max_cloud: order.max_cloud }
@@ -146,7 +155,7 @@ fn create(caller: SignedIn<Text>, request: Request, order: Order) -> Response {
   // The long work is done in a read, so that uploads don't wait for it.
   draft = database.read(request, state => {
     _ = access.viewer_for(state, caller, :order)
-    assembly.assemble(state, order.outline, terms)
+    assembly.assemble(state, order.outline, terms, order.max_days)
   }) catch error.Error(refusal) {
     if refusal.code != "too_many_tiles" { fail refusal }
 

@@ -1,7 +1,9 @@
-// Chooses a tile for each square of an order. It narrows twice: first to the fewest dates, and then
-// within those dates to the shortest time, so that two passes on one day aren't mixed needlessly.
+// Chooses a tile for each square of an order. It narrows twice: first to the fewest dates that
+// cover the most squares, and then within those dates to the shortest time, so that two passes on
+// one day aren't mixed needlessly.
 import json { Json }
 import time { Date }
+import ./coverage { MaxDays }
 import ./labels { CloudCover }
 import ./window { covers, is_no_worse, Tick, tightest, Window }
 
@@ -30,13 +32,18 @@ pub fn why_unavailable(terms: Terms, candidates: [Candidate]) -> Why {
 }
 
 // Takes each square's candidates, in any order.
-pub fn choose(terms: Terms, squares: [List<Candidate>]) -> Choice {
-  // Each square gets one of its own acceptable tiles, unless it has none.
+pub fn choose(terms: Terms, squares: [List<Candidate>], max_days: MaxDays?) -> Choice {
+  // Each square gets one of its own acceptable tiles, unless it has none or a limit leaves them
+  // out.
   claim result.tiles.size == squares.size
   claim every i in 0..squares.size {
     match result.tiles[i] {
       some(tile) => squares[i].has(tile) and is_acceptable(terms, tile)
-      none => every tile in squares[i] { not is_acceptable(terms, tile) }
+      none => if max_days is not none and result.windows is some(windows) {
+        not has_tile_on(windows.days, terms, squares[i])
+      } else {
+        not is_available(terms, squares[i])
+      }
     }
   }
 
@@ -57,7 +64,7 @@ pub fn choose(terms: Terms, squares: [List<Candidate>]) -> Choice {
   // No other dates that would serve the same squares are fewer, or as few and newer.
   claim if result.windows is some(windows) {
     every rival: Window {
-      if days_serve(rival, terms, squares) { is_no_worse(windows.days, rival) }
+      if days_serve(rival, windows.days, terms, squares) { is_no_worse(windows.days, rival) }
     }
   }
 
@@ -75,7 +82,7 @@ pub fn choose(terms: Terms, squares: [List<Candidate>]) -> Choice {
     }
   }
 
-  days = tightest_days(terms, squares)
+  days = best_days(terms, squares, max_days)
     else return Choice { windows: none, tiles: List.filled(squares.size, none) }
   windows = Windows { days, span: tightest_span(terms, squares, days) }
   Choice { windows, tiles: squares.map(candidates => newest(terms, candidates, windows)) }
@@ -95,15 +102,23 @@ pub spec fn is_during(span: Window, tile: Candidate) -> Bool {
   span.first <= tile.taken_at.micros() <= span.last
 }
 
-spec fn is_available(terms: Terms, candidates: [Candidate]) -> Bool {
+pub spec fn is_available(terms: Terms, candidates: [Candidate]) -> Bool {
   any tile in candidates { is_acceptable(terms, tile) }
 }
 
-pub spec fn days_serve(days: Window, terms: Terms, squares: [List<Candidate>]) -> Bool {
+pub spec fn has_tile_on(days: Window, terms: Terms, candidates: [Candidate]) -> Bool {
+  any tile in candidates { is_acceptable(terms, tile) and is_on(days, tile) }
+}
+
+// Each square that has a tile on `days` has one on the rival's dates too.
+pub spec fn days_serve(
+  rival: Window,
+  days: Window,
+  terms: Terms,
+  squares: [List<Candidate>],
+) -> Bool {
   every candidates in squares {
-    if is_available(terms, candidates) {
-      any tile in candidates { is_acceptable(terms, tile) and is_on(days, tile) }
-    }
+    if has_tile_on(days, terms, candidates) { has_tile_on(rival, terms, candidates) }
   }
 }
 
@@ -114,7 +129,7 @@ pub spec fn span_serves(
   squares: [List<Candidate>],
 ) -> Bool {
   every candidates in squares {
-    if is_available(terms, candidates) {
+    if has_tile_on(days, terms, candidates) {
       any tile in candidates {
         is_acceptable(terms, tile) and is_on(days, tile) and is_during(span, tile)
       }
@@ -134,16 +149,25 @@ fn Terms.accept(self, tile: Candidate) -> Bool {
   @from.day_number() <= tile.day() <= @to.day_number()
 }
 
-fn tightest_days(terms: Terms, squares: [List<Candidate>]) -> Window? {
+fn best_days(terms: Terms, squares: [List<Candidate>], max_days: MaxDays?) -> Window? {
   claim (result is none) == every candidates in squares { not is_available(terms, candidates) }
-  claim if result is some(days) { days_serve(days, terms, squares) }
-  claim if result is some(days) {
-    every rival: Window {
-      if days_serve(rival, terms, squares) { is_no_worse(days, rival) }
+  claim if result is some(days) and max_days is none {
+    every candidates in squares {
+      if is_available(terms, candidates) { has_tile_on(days, terms, candidates) }
     }
   }
 
-  tightest(squares.map(candidates => usable_days(terms, candidates)))
+  claim if result is some(days) {
+    every rival: Window {
+      if days_serve(rival, days, terms, squares) { is_no_worse(days, rival) }
+    }
+  }
+
+  usable = squares.map(candidates => usable_days(terms, candidates))
+  match max_days {
+    none => tightest(usable)
+    some(limit) => coverage.fullest_windows(usable, limit).last()?.days
+  }
 }
 
 fn usable_days(terms: Terms, candidates: [Candidate]) -> List<Tick> {
@@ -157,8 +181,7 @@ fn usable_days(terms: Terms, candidates: [Candidate]) -> List<Tick> {
 }
 
 fn tightest_span(terms: Terms, squares: [List<Candidate>], days: Window) -> Window {
-  proved require days_serve(days, terms, squares)
-  proved require any candidates in squares { is_available(terms, candidates) }
+  proved require any candidates in squares { has_tile_on(days, terms, candidates) }
   claim span_serves(result, days, terms, squares)
   claim every rival: Window {
     if span_serves(rival, days, terms, squares) { is_no_worse(result, rival) }

@@ -10,7 +10,7 @@ fn tile(when: Str, cloud: CloudCover = 0) -> Candidate {
 
 fn chosen(squares: [List<Candidate>]) -> Text {
   terms = Terms { from: date(2), to: date(20), max_cloud: 10 }
-  choose(terms, squares).tiles.map(it => it?.id else "none").join(" ")
+  choose(terms, squares, none).tiles.map(it => it?.id else "none").join(" ")
 }
 
 test "the dates and the cloud limit are inclusive" {

@@ -48,12 +48,21 @@ pub spec fn has_only_usable_tiles(state: State, manifest: Manifest) -> Bool {
   every id in manifest.tiles { is_usable(state, id, manifest.terms) }
 }
 
+// An unavailable square has no usable tile at all or, if the order has a limit, none in the window.
 pub spec fn withholds_no_square(state: State, manifest: Manifest) -> Bool {
   every id: Text {
-    if state.tiles.row(id) is some(tile) and is_usable(state, id, manifest.terms) {
+    if state.tiles.row(id) is some(tile)
+        and is_usable(state, id, manifest.terms)
+        and not is_beyond_limit(state, manifest, id) {
       every missing in manifest.unavailable { missing.square() != tile.label.square }
     }
   }
+}
+
+pub spec fn is_beyond_limit(state: State, manifest: Manifest, id: Text) -> Bool {
+  manifest.max_days is not none
+    and manifest.window is some(dates)
+    and not is_on(state, id, days_of(dates))
 }
 
 // The window runs from the earliest tile's date to the latest's, and is none if there are no tiles.

@@ -5,6 +5,7 @@ import server/attachments
 import server/private_rows { Private }
 import server/saved_state { Tx }
 import server/store
+import ./coverage { MaxDays }
 import ./labels { GridIndex, Label, Square }
 import ./outline { Corner }
 import ./picker { Terms, Why }
@@ -61,6 +62,7 @@ pub spec fn Unavailable.square(self) -> Square { Square { x: @x, y: @y } }
 pub data Manifest {
   outline: List<Corner>,
   terms: Terms,
+  max_days: MaxDays?,
   window: Dates?,
   tiles: List<Text>,
   unavailable: List<Unavailable>,

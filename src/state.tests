@@ -18,7 +18,7 @@ fn withdraw_picture(edit state: State, image: Str, reason: Reason = "blurred") {
 fn manifest(owner: Str, tiles: [Text] = ["good"]) -> Private<Saved> {
   date = time.date(Moment.epoch())
   terms = Terms { from: date, to: date, max_cloud: 0 }
-  contents = Manifest { outline: [], terms, window: none, tiles, unavailable: [] }
+  contents = Manifest { outline: [], terms, max_days: none, window: none, tiles, unavailable: [] }
   Private(owner, Saved { created_at: Moment.epoch(), manifest: contents })
 }
 

@@ -31,6 +31,7 @@ fn main() {
       "the window changed",
     )
     check(kept.at("tiles").item(0).at("id").text() == tile, "the tile changed")
+    check(kept.at("max_days").json() == "null", "it has a limit")
     check(kept.at("unavailable").json() == unavailable("null"), "the old squares are wrong")
 
     made = json.parse(customer.post("/manifests", :json(order)).body)
