@@ -1,5 +1,6 @@
-// Turns an order into a manifest, from the tiles that are in the archive now.
+// Turns an order into a manifest or a preview, from the tiles that are in the archive now.
 import error
+import json { Json }
 import time { Date }
 import ./coverage { MaxDays }
 import ./labels { Label, Square }
@@ -44,11 +45,7 @@ pub fn assemble(state: State, corners: [Corner], terms: Terms, max_days: MaxDays
   found = candidates_for(state, squares, terms)
   choice = picker.choose(terms, found, max_days)
   (tiles, unavailable) = sort_out(terms, squares, found, choice.tiles)
-  window = choice.windows.map(it => Dates {
-    from: Date.from_day_number(it.days.first),
-    to: Date.from_day_number(it.days.last),
-  })
-
+  window = choice.windows.map(it => dates_of(it.days))
   manifest = Manifest { outline: corners, terms, max_days, window, tiles, unavailable }
   proof promises_are_kept(
     state,
@@ -81,6 +78,27 @@ pub fn without_withdrawn(state: State, draft: Manifest) -> Manifest {
   } else {
     assemble(state, draft.outline, draft.terms, draft.max_days)
   }
+}
+
+// A window that an order could get, with its number of dates and of tiles.
+pub data Offer { days: Int, window: Dates, tile_count: Int }
+pub data Preview { squares: Int, choices: List<Offer> }
+pub Preview is Json
+
+pub fn preview(state: State, corners: [Corner], terms: Terms) -> Preview {
+  squares = outline.squares_under(corners) catch BadOutline(why) { fail refusal(why) }
+  covers = picker.choices(terms, candidates_for(state, squares, terms))
+  choices = covers.map(it => Offer {
+    days: it.days.width() + 1,
+    window: dates_of(it.days),
+    tile_count: it.count,
+  })
+
+  Preview { squares: squares.size, choices }
+}
+
+fn dates_of(days: Window) -> Dates {
+  Dates { from: Date.from_day_number(days.first), to: Date.from_day_number(days.last) }
 }
 
 fn refusal(why: BadOutline) -> error.Error {

@@ -75,8 +75,14 @@ test "an order's squares may have 1,000,000 tiles in its dates, and no more" {
 
   add_tile(edit state, "neighbor", 1, 0, "2027-02-03T14:00:00Z")
   add_tile(edit state, "later", 0, 0, "2027-02-04T00:00:00Z")
-  expect order(state, "2027-02-03", "2027-02-03").tiles == ["999998", "999999"]
+  largest = order(state, "2027-02-03", "2027-02-03")
+  expect largest.tiles == ["999998", "999999"]
   expect order(state, "2027-02-03", "2027-02-04") fails error.Error { status: 422, .. }
+
+  Manifest { outline: corners, terms, .. } = largest
+  expect preview(state, corners, terms).choices.map(it => it.tile_count) == [2]
+  too_long = Terms { ..terms, to: Date.from_day_number(terms.to.day_number() + 1) }
+  expect preview(state, corners, too_long) fails error.Error { status: 422, .. }
 }
 
 test "the index finds the same tiles as a scan of the whole archive" (seed: u32) {
@@ -144,4 +150,56 @@ test "an order fits in a request's memory, however its tiles lie" {
   for max_days in [none, some(60)] {
     expect order_in_scaled_memory(state, width, max_days).tiles.size == width
   }
+}
+
+test "a preview and its orders fit in a request's memory when each tile has a date of its own" {
+  set_time_limit(120s)
+  var state = State {}
+  for i in 0..scaled_tiles {
+    add_numbered_tile(edit state, i, i % 100, second: i * 86_400)
+  }
+
+  corners = json.decode<List<Corner>>("[[0,0],[100,0],[100,1],[0,1]]")
+  terms = Terms {
+    from: Date.from_day_number(0),
+    to: Date.from_day_number(scaled_tiles),
+    max_cloud: 0,
+  }
+
+  limits = tasks.Limits { memory: scaled_memory }
+  choices = tasks.isolated(limits: limits, () => preview(state, corners, terms)).choices
+  expect choices.map(it => it.days) == List.filled_by(60, i => i + 1) + [100]
+  expect choices.all(it => it.tile_count == it.days)
+
+  made = tasks.isolated(limits: limits, () => assemble(state, corners, terms, 60))
+  expect made.window == choices[59].window and made.tiles.size == 60
+}
+
+// The dates reach past 60 days, so that the window with no limit often fits none.
+test "a preview lists just what the orders would get" (seed: u32) {
+  var rng = random.new(seed), state = State {}
+  reach = [4, 65, 200][rng.below(3)]
+  for number in 0..rng.below(12) {
+    add_numbered_tile(edit state, number, rng.below(5), second: rng.below(reach * 2) * 43_200)
+    if rng.below(5) == 0 {
+      withdraw(edit state, number.zero_pad(32), with_twins: number % 2 == 0)
+    }
+  }
+
+  corners = json.decode<List<Corner>>("[[0,0],[5,0],[5,1],[0,1]]")
+  terms = Terms { from: Date.from_day_number(1), to: Date.from_day_number(150), max_cloud: 0 }
+  var offers = List<Offer>()
+  for limit in 1..=61 {
+    made = assemble(state, corners, terms, MaxDays.of(limit))
+    window = made.window else continue
+    days = window.to.day_number() - window.from.day_number() + 1
+    offer = Offer { days, window, tile_count: made.tiles.size }
+    if offers.has(offer) { continue }
+
+    // Its own `days` is the first limit to get it, and 61 stands for none.
+    expect min(days, 61) == limit
+    offers.push(offer)
+  }
+
+  expect preview(state, corners, terms) == Preview { squares: 5, choices: offers }
 }

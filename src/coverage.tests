@@ -42,7 +42,7 @@ test "the windows are the best of all, for each limit" (seed: u32, max_days: Max
 
   var expected = List<(Int, Int, Int)>()
   for limit in 1..=max_days {
-    if modeled_best(squares, reach, limit) is some(best) { _ = expected.push_unique(best) }
+    if modeled_best(squares, reach, limit) is some(best) { expected.push_unique(best) }
   }
 
   expect fullest(squares, max_days) == expected

@@ -412,7 +412,9 @@ test "a withdrawal that's refused takes nothing" with scenarios {
 test "the longest outline may be written with indentation" with scenarios {
   with_server(() => {
     corners = List.filled_by(999, i => "{" ".repeat(100)}[0.{i.zero_pad(3)},0.{5 + i % 2}]")
-    made = order(member("ann", "customer"), "[{corners.join(",\n")},[0.5,0]]")
+    (ann, outline) = (member("ann", "customer"), "[{corners.join(",\n")},[0.5,0]]")
+    expect ann.post("/previews", order_body(outline, "02", "20")).int_at("squares") == 1
+    made = order(ann, outline)
     expect made.json_at("unavailable") == `[{"x":0,"y":0,"why":"no_tile"}]`
   })
 }
@@ -560,6 +562,19 @@ fn dates_in_2026(from: Str, to: Str) -> Text {
   json.object().put("from", "2026-{from}").put("to", "2026-{to}").finish()
 }
 
+fn preview_field(client: TestClient, from: Str = "11-01") -> Reply {
+  client.post("/previews", field_body(from))
+}
+
+// The reply to a preview of the field. Each choice is its days, its two dates and its tiles.
+fn preview_of(choices: [(Int, Str, Str, Int)]) -> Text {
+  written = choices.map(((days, from, to, tiles)) => {
+    "\{\"days\":{days},\"window\":{dates_in_2026(from, to)},\"tile_count\":{tiles}}"
+  })
+
+  "\{\"squares\":4,\"choices\":[{written.join(",")}]}"
+}
+
 // Each unavailable square's x and reason, as in "1 too_cloudy, 3 no_tile".
 fn reasons(manifest: Reply) -> Text {
   List
@@ -639,6 +654,8 @@ test "a withdrawal moves the window of a new order, and only flags an old one" w
     again = order_within(ann, "3")
     expect again.json_at("window") == dates_in_2026("11-03", "11-03")
     expect tile_ids(again) == [ids[0], ids[2]] and reasons(again) == "2 withdrawn, 3 outside_window"
+    expect preview_field(ann).body
+      == preview_of([(1, "11-03", "11-03", 2), (16, "11-10", "11-25", 3)])
   })
 }
 
@@ -675,6 +692,67 @@ test "a limit is 1 to 60, and needs no tiles" with scenarios {
   })
 }
 
+fn scattered_preview() -> Text {
+  preview_of([(1, "11-12", "11-12", 2), (3, "11-10", "11-12", 3), (16, "11-10", "11-25", 4)])
+}
+
+test "a preview shows the trade, and saves nothing" with scenarios {
+  with_server(() => {
+    ann = member("ann", "customer")
+    expect preview_field(ann).body == `{"squares":4,"choices":[]}`
+    _ = add_scattered_tiles(member("station", "station"))
+    expect order_field(ann).status() == 201
+    listed = ann.get("/manifests").body
+
+    scenarios.set_disk_fault(:full, optional: true)  // It should never reach the disk.
+    shown = preview_field(ann)
+    expect shown.status() == 200 and shown.body == scattered_preview()
+    expect ann.get("/manifests").body == listed
+  })
+}
+
+test "a preview's last choice may be wider than any limit" with scenarios {
+  with_server(() => {
+    (station, ann) = (member("station", "station"), member("ann", "customer"))
+    for x, when in ["08-01", "09-29", "11-30"] { _ = add_2026_tile(station, x, when) }
+    expect preview_field(ann, from: "08-01").body == preview_of([
+      (1, "11-30", "11-30", 1),
+      (60, "08-01", "09-29", 2),
+      (122, "08-01", "11-30", 3),
+    ])
+    expect order_within(ann, "59", "08-01").json_at("window") == dates_in_2026("11-30", "11-30")
+    expect order_within(ann, "60", "08-01").json_at("window") == dates_in_2026("08-01", "09-29")
+    expect order_within(ann, "null", "08-01").json_at("window") == dates_in_2026("08-01", "11-30")
+  })
+}
+
+test "a preview is for customers, has no limit, and is refused as its order would be"
+    with scenarios {
+  with_server(() => {
+    ann = member("ann", "customer")
+    for limit in ["3", "null"] {
+      expect ann.post("/previews", with_limit(field_body(), limit)).status() == 400
+    }
+
+    for (body, code) in [
+      (order_body("[[0,0],[1,1],[1,0],[0,1]]", "02", "20"), "meets_itself"),
+      (order_body("[[0,0],[1,1]]", "02", "20"), "too_few_corners"),
+      (order_body("[[0,0],[900,0],[0,900]]", "02", "20"), "too_many_squares"),
+      (order_body(strip, "09", "08"), "bad_dates"),
+    ] {
+      refused = ann.post("/previews", body)
+      expect refused.status() == 400 and refused.text_at("error") == code
+    }
+
+    expect ann.post("/previews", field_body().replace(":10}", ":100.01}")).status() == 400
+    for client in [member("station", "station"), member("quinn", "quality"), sign_up("stranger")] {
+      expect preview_field(client).status() == 403
+    }
+
+    expect preview_field(anonymous()).status() == 401
+  })
+}
+
 test "an order past the quota is refused, until a manifest is deleted" with scenarios {
   set_time_limit(5m)
   with_server(() => {
@@ -684,6 +762,8 @@ test "an order past the quota is refused, until a manifest is deleted" with scen
     expect refused.status() == 409 and refused.text_at("message").contains("delete some")
     last = order(ann, row_of(9_996)).text_at("id")
     expect order(ann).status() == 409 and order(bo).status() == 201
+    _ = add_scattered_tiles(member("station", "station"))
+    expect preview_field(ann).body == scattered_preview()
     expect ann.delete("/manifests/{last}").status() == 204 and order(ann).status() == 201
   })
 }
@@ -824,6 +904,10 @@ test "nobody else can tell that Ann has a manifest" with scenarios {
     outsiders = [bo, station, quinn, log_in("boss"), anonymous()]
     _ = worlds.secretly(owner: ann, outsiders: outsiders, () => order(ann))
     _ = order(bo)
+    for outsider in outsiders {
+      _ = outsider.post("/previews", order_body(strip, "02", "20"))
+    }
+
     _ = withdraw(quinn, used)
     worlds.also_get(["/manifests?limit=1", "/tiles?x=0&y=0"])
   })
@@ -837,6 +921,7 @@ fn set_up_customer(name: Str) -> Customer {
   _ = owner.get("/tiles/{tile}/image")
   _ = order(owner)
   _ = order_within(owner, "3")
+  _ = preview_field(owner)
   quality = member("{name}-quality", "quality")
   _ = withdraw(quality, send_tile(station, 0, 0, "04T14:00", "0", codec.hex(name)).text_at("id"))
   _ = quality.get("/tiles?x=0&y=0")
@@ -850,7 +935,7 @@ fn set_up_customer(name: Str) -> Customer {
 
 test "each route keeps customers apart" with scenarios {
   set_time_limit(5m)
-  access_test.run(with_server, set_up_customer, [:shared("/tiles/*")])
+  access_test.run(with_server, set_up_customer, [:shared("/tiles/*"), :shared("/previews")])
 }
 
 test "no sequence of requests breaks a rule" (seed: request_search.Seed) with scenarios {
@@ -961,6 +1046,20 @@ fn modeled_choice(squares: [List<ModelTile>], max_days: Int?) -> List<ModelTile>
   ways.min_by(way => rank(way)) else []
 }
 
+// The model has only four days, so a longer limit is the same as none.
+fn modeled_preview(squares: [List<ModelTile>]) -> Text {
+  var choices = List<Text>()
+  for limit in 1..=4 {
+    days = modeled_choice(squares, limit).map(it => it.day).sorted()
+    (first, last) = (days.first() else continue, days[days.size - 1])
+    window = json.object().put("from", "2027-02-0{first}").put("to", "2027-02-0{last}")
+    choice = json.object().put("days", last - first + 1).object("window", window)
+    choices.push_unique(choice.put("tile_count", days.size).finish())
+  }
+
+  "[{choices.join(",")}]"
+}
+
 // Takes an unavailable square's tiles from the order's dates.
 fn modeled_why(tiles: [ModelTile]) -> Str {
   standing = tiles.filter(it => it.withdrawn is none)
@@ -999,6 +1098,7 @@ fn order_as_modeled(
   expect tile_ids(made) == best.map(it => it.id)
   expect made.json_at("unavailable") == "[{unavailable.join(",")}]"
   days = best.map(it => "\"2027-02-0{it.day}\"").sorted()
+  expect client.post("/previews", body).json_at("choices") == modeled_preview(squares)
   expect made.json_at("window")
     == if days.is_empty() { "null" } else { "\{\"from\":{days[0]},\"to\":{days[days.size - 1]}}" }
   made

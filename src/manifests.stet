@@ -1,4 +1,4 @@
-// The routes for a customer's manifests.
+// The routes for a customer's manifests, and for a preview of one.
 import error
 import json { Json }
 import time { Date }
@@ -7,7 +7,7 @@ import server/private_rows { Private }
 import server/saved_state { Tx }
 import server/verbs { Verbs }
 import ./access
-import ./assembly
+import ./assembly { Preview }
 import ./coverage { MaxDays }
 import ./labels { CloudCover }
 import ./outline { Corner }
@@ -17,7 +17,11 @@ import ./tiles { PageSize, TileView }
 
 pub fn add_routes(edit router: http.Router<Text>) {
   // This leaves room for the longest outline, even if it's written with indentation.
-  router.with(http.Options { max_body: 256 << 10 }, group => group.write("POST /manifests", create))
+  router.with(http.Options { max_body: 256 << 10 }, group => {
+    group.write("POST /manifests", create)
+    group.read("POST /previews", preview)
+  })
+
   router.read("GET /manifests", list)
   router.read("GET /manifests/:id", show)
   router.write("DELETE /manifests/:id", delete)
@@ -145,12 +149,16 @@ spec fn is_for(order: Order, draft: Manifest) -> Bool {
     and draft.max_days == order.max_days
 }
 
+fn checked_terms(from: Date, to: Date, max_cloud: CloudCover) -> Terms {
+  error.check(from <= to, "`from` is after `to`.", code: "bad_dates")
+  Terms { from, to, max_cloud }
+}
+
 fn create(caller: SignedIn<Text>, request: Request, order: Order) -> Response {
   // What's saved was assembled from the outline and the terms that were sent.
   claim before save(_, _, draft) { is_for(order, draft) and assembly.assemble returned draft }
 
-  error.check(order.from <= order.to, "`from` is after `to`.", code: "bad_dates")
-  terms = Terms { from: order.from, to: order.to, max_cloud: order.max_cloud }
+  terms = checked_terms(order.from, order.to, order.max_cloud)
 
   // The long work is done in a read, so that uploads don't wait for it.
   draft = database.read(request, state => {
@@ -192,6 +200,17 @@ fn save(edit state: State, edit tx: Tx, draft: Manifest) -> Text {
     Private(tx.user_id, Saved { created_at: tx.now, manifest }),
   )
   id
+}
+
+// An order without its `max_days`, which is refused here like any unknown field.
+data Inquiry is Json { outline: List<Corner>, from: Date, to: Date, max_cloud: CloudCover }
+
+fn preview(caller: SignedIn<Text>, request: Request, inquiry: Inquiry) -> Preview {
+  terms = checked_terms(inquiry.from, inquiry.to, inquiry.max_cloud)
+  database.read(request, state => {
+    _ = access.viewer_for(state, caller, :order)
+    assembly.preview(state, inquiry.outline, terms)
+  })
 }
 
 data Summary {

@@ -3,7 +3,7 @@
 // one day aren't mixed needlessly.
 import json { Json }
 import time { Date }
-import ./coverage { MaxDays }
+import ./coverage { Cover, longest_limit, MaxDays }
 import ./labels { CloudCover }
 import ./window { covers, is_no_worse, Tick, tightest, Window }
 
@@ -33,8 +33,7 @@ pub fn why_unavailable(terms: Terms, candidates: [Candidate]) -> Why {
 
 // Takes each square's candidates, in any order.
 pub fn choose(terms: Terms, squares: [List<Candidate>], max_days: MaxDays?) -> Choice {
-  // Each square gets one of its own acceptable tiles, unless it has none or a limit leaves them
-  // out.
+  // Each square gets one of its own acceptable tiles, unless it has none in reach.
   claim result.tiles.size == squares.size
   claim every i in 0..squares.size {
     match result.tiles[i] {
@@ -86,6 +85,19 @@ pub fn choose(terms: Terms, squares: [List<Candidate>], max_days: MaxDays?) -> C
     else return Choice { windows: none, tiles: List.filled(squares.size, none) }
   windows = Windows { days, span: tightest_span(terms, squares, days) }
   Choice { windows, tiles: squares.map(candidates => newest(terms, candidates, windows)) }
+}
+
+// Returns each window that `choose` would take with some limit or with none, narrowest first.
+pub fn choices(terms: Terms, squares: [List<Candidate>]) -> List<Cover> {
+  usable = squares.map(candidates => usable_days(terms, candidates))
+  var covers = coverage.fullest_windows(usable, longest_limit)
+
+  // If it fits a limit, the window that covers every available square is there already.
+  if tightest(usable) is some(days) and days.width() >= longest_limit {
+    covers.push(Cover { days, count: usable.count(it => not it.is_empty()) })
+  }
+
+  covers
 }
 
 spec fn day_of(tile: Candidate) -> Int { tile.taken_at.micros().floor_div(24 * 3600 * 1_000_000) }

@@ -10,7 +10,7 @@ pub data Window { first: Tick, last: Tick }
 
 pub fn Window.has(self, time: Tick) -> Bool { @first <= time <= @last }
 
-fn Window.width(self) -> Int { @last - @first }
+pub fn Window.width(self) -> Int { @last - @first }
 
 // A square that has no times can't be covered by any window, so it doesn't count.
 pub spec fn covers(window: Window, squares: [List<Tick>]) -> Bool {
