@@ -2,13 +2,13 @@
 import error
 import json { Json }
 import time { Date }
-import ./coverage { MaxDays }
+import ./coverage { MaxDays, Tally }
 import ./labels { Label, Square }
 import ./outline { BadOutline, Corner }
 import ./picker { Candidate, is_acceptable, Terms, Why, Windows }
 import ./promises { is_usable, square_of, time_of }
-import ./state { Dates, Manifest, Place, place_of, State, Unavailable }
-import ./window { is_no_worse, Window }
+import ./state { Dates, Manifest, Place, place_of, State, Tile, Unavailable }
+import ./window { is_no_worse, Tick, Window }
 
 part assembly_lemmas
 
@@ -85,14 +85,15 @@ pub data Offer { days: Int, window: Dates, tile_count: Int }
 pub data Preview { squares: Int, choices: List<Offer> }
 pub Preview is Json
 
+// It keeps no list of tiles, since a request gets very little memory once the archive is full.
 pub fn preview(state: State, corners: [Corner], terms: Terms) -> Preview {
   squares = outline.squares_under(corners) catch BadOutline(why) { fail refusal(why) }
-  covers = picker.choices(terms, candidates_for(state, squares, terms))
-  choices = covers.map(it => Offer {
-    days: it.days.width() + 1,
-    window: dates_of(it.days),
-    tile_count: it.count,
-  })
+  check_tile_limit(state, squares, terms)
+  var tally = Tally()
+  for square in squares { tally.add_square(usable_days_in(state, square, terms)) }
+
+  choices = tally.choices()
+    .map(it => Offer { days: it.days.width() + 1, window: dates_of(it.days), tile_count: it.count })
 
   Preview { squares: squares.size, choices }
 }
@@ -143,6 +144,11 @@ fn candidates_for(state: State, squares: [Square], terms: Terms) -> List<List<Ca
     }
   }
 
+  check_tile_limit(state, squares, terms)
+  squares.map(square => candidates_in(state, square, terms))
+}
+
+fn check_tile_limit(state: State, squares: [Square], terms: Terms) {
   total = squares.sum(square => {
     (start, end) = key_range(square, terms)
     state.tiles.all_by(it => it.place).from(start).before(end).count()
@@ -151,8 +157,6 @@ fn candidates_for(state: State, squares: [Square], terms: Terms) -> List<List<Ca
   if total > max_candidates {
     fail error.new(422, "The field has too many tiles in those dates.", code: "too_many_tiles")
   }
-
-  squares.map(square => candidates_in(state, square, terms))
 }
 
 fn key_range(square: Square, terms: Terms) -> (Place, Place) {
@@ -177,13 +181,27 @@ fn candidates_in(state: State, square: Square, terms: Terms) -> List<Candidate> 
       }
     }
 
-    (id, found) = (row.key(), row.value())
-    Label { taken_at, cloud, .. } = found.label
-    is_withdrawn = state.find_withdrawal(id, found) is not none
-    candidates.push(Candidate { id, taken_at, cloud, is_withdrawn })
+    candidates.push(candidate_of(state, row.key(), row.value()))
   }
 
   candidates
+}
+
+fn candidate_of(state: State, id: Str, tile: Tile) -> Candidate {
+  Label { taken_at, cloud, .. } = tile.label
+  Candidate { id, taken_at, cloud, is_withdrawn: state.find_withdrawal(id, tile) is not none }
+}
+
+// Returns each day once, however many tiles it has.
+fn usable_days_in(state: State, square: Square, terms: Terms) -> List<Tick> {
+  (start, end) = key_range(square, terms)
+  var days = List<Tick>()
+  for row in state.tiles.all_by(it => it.place).from(start).before(end) {
+    candidate = candidate_of(state, row.key(), row.value())
+    if terms.accept(candidate) and days.last() != candidate.day() { days.push(candidate.day()) }
+  }
+
+  days
 }
 
 spec fn ids_of(chosen: [Candidate?]) -> [Text] {

@@ -203,3 +203,20 @@ test "a preview lists just what the orders would get" (seed: u32) {
 
   expect preview(state, corners, terms) == Preview { squares: 5, choices: offers }
 }
+
+// When the archive is full, a request gets about 8 bytes for each stored tile. The cap here is
+// lower, since it's a loose one.
+test "a preview needs little memory, however many tiles share a season's passes" {
+  set_time_limit(120s)
+  (squares, tiles) = (each(1, 1000), 100_000)
+  var state = State {}, rng = random.new(1)
+  for i in 0..tiles {
+    add_numbered_tile(edit state, i, i % squares, second: rng.below(120 * 86_400))
+  }
+
+  corners = json.decode<List<Corner>>("[[0,0],[{squares},0],[{squares},1],[0,1]]")
+  terms = Terms { from: Date.from_day_number(0), to: Date.from_day_number(364), max_cloud: 0 }
+  shown =
+    tasks.isolated(limits: tasks.Limits { memory: 2 * tiles }, () => preview(state, corners, terms))
+  expect shown.choices.last()?.tile_count == squares
+}

@@ -1,5 +1,5 @@
-// Finds the windows of a few dates in which the most squares have a tile.
-import ./window { Tick, Window }
+// Finds the windows of dates in which the most squares have a tile.
+import ./window { far_ahead, Gap, gaps_between, Tick, tightest_past, Window }
 
 pub const longest_limit = 60
 
@@ -7,14 +7,44 @@ pub const longest_limit = 60
 pub type MaxDays = Int where 1 <= it <= longest_limit
 
 // A window of days, and how many squares have a tile in it.
-pub data Cover { days: Window, count: Size }
+pub data Cover { days: Window, count: Int }
 
-// Takes the days of each square's tiles, in any order. Returns the best window for each limit up to
-// `max_days`, once and narrowest first, so the last is the best for `max_days` itself. For n tiles,
-// it takes a sort and about n * max_days steps.
-pub fn fullest_windows(squares: [List<Tick>], max_days: MaxDays) -> List<Cover> {
+// For each gap between the days of a square's tiles, how many squares have it. A window covers a
+// square just if one of its gaps begins before the window and ends inside it, and no two of them
+// can. Squares share their passes, so this stays small however many tiles there are.
+pub type Tally { gaps: Map<Gap, Int> = Map(), available: Int = 0 }
+
+type SharedGap = MapEntry<Gap, Int>
+
+pub fn Tally.new() -> Tally { Tally {} }
+
+// Takes the days of one square's tiles, in any order.
+pub fn Tally.add_square(edit self, days: [Tick]) {
+  if days.is_empty() { return }
+  for gap in gaps_between(days.sorted()) { @gaps.increment(gap) }
+  @available += 1
+}
+
+// Returns the best window for each limit and for none, once and narrowest first.
+pub fn Tally.choices(self) -> List<Cover> {
+  var covers = @fullest_windows(longest_limit)
+
+  // If it fits a limit, the window that covers every available square is there already.
+  if tightest_past(@gaps.keys()) is some(days) and days.width() >= longest_limit {
+    covers.push(Cover { days, count: @available })
+  }
+
+  covers
+}
+
+// Returns the best window for each limit up to `max_days`, once and narrowest first, so the last is
+// the best for `max_days` itself. For n gaps, it takes a sort and about n * max_days steps.
+pub fn Tally.fullest_windows(self, max_days: MaxDays) -> List<Cover> {
+  var gaps = @gaps.entry_list()
+  gaps.sort_by_int(gap => gap.key.before)
+
   var fullest = List<Cover>(), most = 0
-  for cover in fullest_of_each_width(visits_of(squares), max_days) {
+  for cover in fullest_of_each_width(gaps, max_days) {
     if cover.count > most {
       fullest.push(cover)
       most = cover.count
@@ -24,43 +54,18 @@ pub fn fullest_windows(squares: [List<Tick>], max_days: MaxDays) -> List<Cover> 
   fullest
 }
 
-// A tile's day, and the day of its square's tile before it. Each square that a window covers has
-// just one visit that's its first in that window, so counting those counts the squares.
-data Visit { day: Tick, previous: Tick? }
-
-fn Visit.is_first_since(self, first: Tick) -> Bool {
-  if @previous is some(day) { day < first } else { true }
-}
-
-// Returns them earliest first.
-fn visits_of(squares: [List<Tick>]) -> List<Visit> {
-  var visits = List<Visit>()
-  for days in squares { visits.append(visits_on(days.sorted())) }
-  visits.sort_by_int(visit => visit.day)
-  visits
-}
-
-fn visits_on(days: [Tick]) -> List<Visit> {
-  var visits = List<Visit>(), previous: Tick? = none
-  for day in days {
-    visits.push(Visit { day, previous })
-    previous = day
-  }
-
-  visits
-}
-
 // Item i is a window of i + 1 dates. It only tries those that start on a tile's day, since any
 // other covers as much without its first date.
-fn fullest_of_each_width(visits: [Visit], max_days: MaxDays) -> List<Cover> {
+fn fullest_of_each_width(gaps: [SharedGap], max_days: MaxDays) -> List<Cover> {
   var best =
     List.filled_by(max_days, width => Cover { days: Window { first: 0, last: width }, count: 0 })
-  for at, visit in visits {
-    if at > 0 and visits[at - 1].day == visit.day { continue }
-    for width, count in counts_from(visits, at, max_days) {
+  for at, gap in gaps {
+    first = gap.key.before
+    if first == far_ahead or (at > 0 and gaps[at - 1].key.before == first) { continue }
+    for width, count in counts_from(gaps, at, max_days) {
       // A tie goes to this window, which is newer than any that was tried before.
       if count >= best[width].count {
-        best[width] = Cover { days: Window { first: visit.day, last: visit.day + width }, count }
+        best[width] = Cover { days: Window { first, last: first + width }, count }
       }
     }
   }
@@ -68,13 +73,13 @@ fn fullest_of_each_width(visits: [Visit], max_days: MaxDays) -> List<Cover> {
   best
 }
 
-// `start` is the first visit of its day. Item i counts the squares in i + 1 dates from that day.
-fn counts_from(visits: [Visit], start: Size, max_days: MaxDays) -> List<Size> {
-  first = visits[start].day
-  var counts = List<Size>(), count = 0, next = start
+// `start` is the first gap to end on its day. Item i counts the squares in i + 1 dates from then.
+fn counts_from(gaps: [SharedGap], start: Size, max_days: MaxDays) -> List<Int> {
+  first = gaps[start].key.before
+  var counts = List<Int>(), count = 0, next = start
   for width in 0..max_days {
-    while next < visits.size and visits[next].day <= first + width {
-      if visits[next].is_first_since(first) { count += 1 }
+    while next < gaps.size and gaps[next].key.before <= first + width {
+      if gaps[next].key.after < first { count += gaps[next].value }
       next += 1
     }
 

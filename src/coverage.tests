@@ -1,8 +1,14 @@
 import random
 
+fn tally_of(squares: [List<Tick>]) -> Tally {
+  var tally = Tally()
+  for days in squares { tally.add_square(days) }
+  tally
+}
+
 // Each window is its first day, its last day and its count.
 fn fullest(squares: [List<Tick>], max_days: MaxDays) -> List<(Int, Int, Int)> {
-  fullest_windows(squares, max_days).map(it => (it.days.first, it.days.last, it.count))
+  tally_of(squares).fullest_windows(max_days).map(it => (it.days.first, it.days.last, it.count))
 }
 
 test "a wider window is listed only if it covers more" {

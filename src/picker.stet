@@ -3,7 +3,7 @@
 // one day aren't mixed needlessly.
 import json { Json }
 import time { Date }
-import ./coverage { Cover, longest_limit, MaxDays }
+import ./coverage { MaxDays, Tally }
 import ./labels { CloudCover }
 import ./window { covers, is_no_worse, Tick, tightest, Window }
 
@@ -87,19 +87,6 @@ pub fn choose(terms: Terms, squares: [List<Candidate>], max_days: MaxDays?) -> C
   Choice { windows, tiles: squares.map(candidates => newest(terms, candidates, windows)) }
 }
 
-// Returns each window that `choose` would take with some limit or with none, narrowest first.
-pub fn choices(terms: Terms, squares: [List<Candidate>]) -> List<Cover> {
-  usable = squares.map(candidates => usable_days(terms, candidates))
-  var covers = coverage.fullest_windows(usable, longest_limit)
-
-  // If it fits a limit, the window that covers every available square is there already.
-  if tightest(usable) is some(days) and days.width() >= longest_limit {
-    covers.push(Cover { days, count: usable.count(it => not it.is_empty()) })
-  }
-
-  covers
-}
-
 spec fn day_of(tile: Candidate) -> Int { tile.taken_at.micros().floor_div(24 * 3600 * 1_000_000) }
 
 pub spec fn is_acceptable(terms: Terms, tile: Candidate) -> Bool {
@@ -152,9 +139,9 @@ pub spec fn span_serves(
 const micros_per_day = 86_400_000_000
 
 fn Candidate.instant(self) -> Tick { @taken_at.micros() }
-fn Candidate.day(self) -> Tick { @instant().floor_div(micros_per_day) }
+pub fn Candidate.day(self) -> Tick { @instant().floor_div(micros_per_day) }
 
-fn Terms.accept(self, tile: Candidate) -> Bool {
+pub fn Terms.accept(self, tile: Candidate) -> Bool {
   claim result == is_acceptable(self, tile)
 
   if tile.is_withdrawn or tile.cloud > @max_cloud { return false }
@@ -175,11 +162,16 @@ fn best_days(terms: Terms, squares: [List<Candidate>], max_days: MaxDays?) -> Wi
     }
   }
 
-  usable = squares.map(candidates => usable_days(terms, candidates))
   match max_days {
-    none => tightest(usable)
-    some(limit) => coverage.fullest_windows(usable, limit).last()?.days
+    none => tightest(squares.map(candidates => usable_days(terms, candidates)))
+    some(limit) => fullest_days(terms, squares, limit)
   }
+}
+
+fn fullest_days(terms: Terms, squares: [List<Candidate>], max_days: MaxDays) -> Window? {
+  var tally = Tally()
+  for candidates in squares { tally.add_square(usable_days(terms, candidates)) }
+  tally.fullest_windows(max_days).last()?.days
 }
 
 fn usable_days(terms: Terms, candidates: [Candidate]) -> List<Tick> {

@@ -43,25 +43,30 @@ pub fn tightest(squares: [List<Tick>]) -> Window? {
     if not times.is_empty() { gaps.append(gaps_between(times.sorted())) }
   }
 
-  gaps.sort_by_int(gap => -gap.before)
   prove covers(Window { first: -tick_reach, last: tick_reach }, squares)
+  tightest_past(gaps)
+}
+
+// Takes all of the squares' gaps, in any order. One that several squares have need only come once.
+pub fn tightest_past(take gaps: List<Gap>) -> Window? {
+  gaps.sort_by_int(gap => -gap.before)
   tightest_escape(gaps)
 }
 
-const long_ago = -tick_reach - 1
-const far_ahead = tick_reach + 1
+pub const long_ago = -tick_reach - 1
+pub const far_ahead = tick_reach + 1
 
-type Bound = Int where long_ago <= it <= far_ahead
+pub type Bound = Int where long_ago <= it <= far_ahead
 
 // A stretch of time in which one square has no tile. It excludes both of its ends. A window covers
 // that square unless it fits inside one of its gaps.
-data Gap { after: Bound, before: Bound }
+pub data Gap { after: Bound, before: Bound }
 
-spec fn escapes(window: Window, gaps: [Gap]) -> Bool {
+pub spec fn escapes(window: Window, gaps: [Gap]) -> Bool {
   every gap in gaps { window.first <= gap.after or gap.before <= window.last }
 }
 
-fn gaps_between(times: [Tick]) -> List<Gap> {
+pub fn gaps_between(times: [Tick]) -> List<Gap> {
   proved require every j in 0..times.size {
     every i in 0..j { times[i] <= times[j] }
   }

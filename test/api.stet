@@ -12,6 +12,8 @@ pub data Withdrawn is Json { reason: Text }
 pub data Tile is Json { id: Text, x: Int, y: Int, sha256: Text, withdrawn: Withdrawn? }
 pub data Square is Json { x: Int, y: Int }
 pub data Manifest is Json { id: Text, tiles: List<Tile>, unavailable: List<Square> }
+pub data Choice is Json { days: Int, tile_count: Int }
+pub data Preview is Json { squares: Int, choices: List<Choice> }
 
 const password = "a long password"
 
@@ -68,14 +70,23 @@ pub fn upload_at(station: web.Client, x: Int, y: Int, taken_at: Moment, image: [
   station.post(path, :bytes("application/octet-stream", image)).parse_json<Tile>()
 }
 
-pub fn order_body(outline: [(F64, F64)], max_cloud: Int = 0) -> Text {
-  terms =
+pub fn order_body(outline: [(F64, F64)], max_cloud: Int = 0, max_days: Int? = none) -> Text {
+  var terms =
     json.object().put("from", "2026-01-01").put("to", "2026-12-31").put("max_cloud", max_cloud)
+  if max_days is some(limit) { terms = terms.put("max_days", limit) }
   terms.put("outline", copy outline).finish()
 }
 
 pub fn order(customer: web.Client, outline: [(F64, F64)], max_cloud: Int = 0) -> Manifest {
   customer.post_json<Manifest>("/manifests", order_body(outline, max_cloud))
+}
+
+pub fn order_within(customer: web.Client, outline: [(F64, F64)], max_days: Int) -> Manifest {
+  customer.post_json<Manifest>("/manifests", order_body(outline, max_days: max_days))
+}
+
+pub fn preview(customer: web.Client, outline: [(F64, F64)]) -> Preview {
+  customer.post_json<Preview>("/previews", order_body(outline))
 }
 
 pub fn check(holds: Bool, what: Literal) {

@@ -1,10 +1,10 @@
-// Uploads tiles until the built server's memory is full. Whatever takes access away has to go on
-// working then.
+// Uploads tiles until the built server's memory is full. Previews, and whatever takes access away,
+// have to go on working then.
 import exec
 import json
 import tasks
 import web
-import ./api { check, Manifest, member, order, signed_in, start, Tile, upload, upload_at }
+import ./api { check, Manifest, member, order, preview, signed_in, start, Tile, upload, upload_at }
 
 fn status_of(client: web.Client, method: Str, path: Url, body: web.Body = :empty) -> Int {
   :response(reply) =
@@ -40,6 +40,11 @@ fn main() {
   // The last row takes the room that the uploads themselves were using.
   _ = tasks.map_index(32, i => fill_row(station, 1 + i))
   fill_row(station, -1)
+
+  // The rows that filled the memory lie under this field, and are all of one date.
+  choices = preview(customer, [(0.0, 0.0), (300.0, 0.0), (300.0, 33.0), (0.0, 33.0)]).choices
+  check(choices.map(it => it.days) == [1, 2, 3], "the preview's windows are wrong")
+  check(choices[2].tile_count - choices[0].tile_count == 133, "the preview's counts are wrong")
 
   reason = json.object().put("reason", "x".repeat(500)).finish()
   for id in ids {

@@ -6,11 +6,14 @@ import sha256
 import streams
 import tasks
 import web
-import ./api { check, Manifest, member, order, signed_in, start, Tile, upload }
+import ./api {
+  check, Manifest, member, order, order_within, preview, signed_in, start, Tile, upload,
+}
 
 data TilePage is Json { tiles: List<Tile> }
 
 const largest_image = 256 << 20
+const largest_field: List<(F64, F64)> = [(0.0, 0.0), (100.0, 0.0), (100.0, 100.0), (0.0, 100.0)]
 
 fn try_largest_image(station: web.Client, customer: web.Client) {
   image = List.filled_by(largest_image, i => u8(i % 251))
@@ -41,6 +44,18 @@ fn try_hardest_outline(customer: web.Client) {
   check(order(customer, comb).unavailable.size == 10_000, "the comb's squares are wrong")
 }
 
+// The field's tiles are spread evenly over three dates.
+fn try_largest_trade(customer: web.Client) {
+  shown = preview(customer, largest_field)
+  choices = shown.choices.map(it => (it.days, it.tile_count))
+  check(shown.squares == 10_000, "the preview's squares are wrong")
+  check(choices == [(1, 3334), (2, 6667), (3, 10_000)], "the preview's choices are wrong")
+  for (days, tile_count) in choices {
+    made = order_within(customer, largest_field, days)
+    check(made.tiles.size == tile_count, "an order doesn't match its preview")
+  }
+}
+
 fn main() {
   var server = start()
   boss = signed_in("/login", "boss")
@@ -51,8 +66,9 @@ fn main() {
   try_hardest_outline(customer)
 
   ids = tasks.map_index(10_000, 32, i => upload(station, i % 100, i / 100, "picture {i}").id)
-  made = order(customer, [(0.0, 0.0), (100.0, 0.0), (100.0, 100.0), (0.0, 100.0)])
+  made = order(customer, largest_field)
   check(made.tiles.map(it => it.id) == ids and made.unavailable.is_empty(), "a tile is wrong")
+  try_largest_trade(customer)
   _ = quality.post_json<Tile>("/tiles/{ids[4321]}/withdrawal", `{"reason":"striped"}`)
 
   // It's all really on the disk.
