@@ -41,17 +41,25 @@ pub fn assemble(state: State, corners: [Corner], terms: Terms, max_days: MaxDays
   claim if succeeds { promises.has_tightest_span(state, result) }
   claim if succeeds { promises.has_newest_tiles(state, result) }
 
+  // The window is within the customer's limit, and no other that is would cover more squares.
+  claim if succeeds { promises.keeps_its_limit(result) }
+  claim if succeeds {
+    promises.has_fullest_window(state, outline.squares_under(corners), result)
+  }
+
+  // Each square that's unavailable has the first reason that fits its own tiles.
+  claim if succeeds { promises.gives_true_reasons(state, result) }
+
   squares = outline.squares_under(corners) catch BadOutline(why) { fail refusal(why) }
   found = candidates_for(state, squares, terms)
   choice = picker.choose(terms, found, max_days)
   (tiles, unavailable) = sort_out(terms, squares, found, choice.tiles)
   window = choice.windows.map(it => dates_of(it.days))
   manifest = Manifest { outline: corners, terms, max_days, window, tiles, unavailable }
-  proof promises_are_kept(
-    state,
-    Steps { squares, found, chosen: choice.tiles, manifest },
-    choice.windows,
-  )
+  spec steps = Steps { squares, found, chosen: choice.tiles, manifest }
+  proof promises_are_kept(state, steps, choice.windows)
+  proof window_is_fullest(state, steps, choice.windows)
+  proof reasons_are_true(state, steps)
   manifest
 }
 
@@ -70,7 +78,9 @@ pub fn without_withdrawn(state: State, draft: Manifest) -> Manifest {
   claim if every id in draft.tiles { state.withdrawal_of(id) is none } {
     succeeds and result == draft
   } else {
-    fails or promises.are_kept(state, result)
+    fails
+      or (promises.are_kept(state, result)
+        and promises.has_fullest_window(state, outline.squares_under(draft.outline), result))
   }
 
   if state.withdrawn_count(draft) == 0 {
@@ -85,12 +95,42 @@ pub data Offer { days: Int, window: Dates, tile_count: Int }
 pub data Preview { squares: Int, choices: List<Offer> }
 pub Preview is Json
 
+// The choices are the fullest windows for each limit and for none, once and narrowest first. Each
+// is the fullest for its own `days`.
+spec fn is_preview_of(state: State, squares: [Square], terms: Terms, shown: Preview) -> Bool {
+  shown.squares == squares.size
+    and (every offer in shown.choices {
+      days = promises.days_of(offer.window)
+      offer.days == days.last - days.first + 1
+        and offer.tile_count == promises.covered(state, squares, terms, days)
+        and promises.is_fullest(state, squares, terms, coverage.limit_for(days), days)
+    })
+    and (every i in 1..shown.choices.size { shown.choices[i - 1].days < shown.choices[i].days })
+    and every max_days: MaxDays? {
+      every days: Window {
+        if promises.is_fullest(state, squares, terms, max_days, days) {
+          any offer in shown.choices { promises.days_of(offer.window) == days }
+        }
+      }
+    }
+}
+
 // It keeps no list of tiles, since a request gets very little memory once the archive is full.
 pub fn preview(state: State, corners: [Corner], terms: Terms) -> Preview {
+  claim if succeeds {
+    is_preview_of(state, outline.squares_under(corners), terms, result)
+  }
+
   squares = outline.squares_under(corners) catch BadOutline(why) { fail refusal(why) }
   check_tile_limit(state, squares, terms)
   var tally = Tally()
-  for square in squares { tally.add_square(usable_days_in(state, square, terms)) }
+  for at, square in squares {
+    invariant every days: Window {
+      tally.covered(days) == promises.covered(state, squares[..at], terms, days)
+    }
+
+    tally.add_square(usable_days_in(state, square, terms))
+  }
 
   choices = tally.choices()
     .map(it => Offer { days: it.days.width() + 1, window: dates_of(it.days), tile_count: it.count })
@@ -98,7 +138,43 @@ pub fn preview(state: State, corners: [Corner], terms: Terms) -> Preview {
   Preview { squares: squares.size, choices }
 }
 
+// Ordering a choice from the same archive gives just its window and its number of tiles.
+pub proof fn a_choice_is_kept(
+  state: State,
+  corners: [Corner],
+  terms: Terms,
+  offer: Offer,
+  max_days: MaxDays?,
+) {
+  require if offer.days <= 60 { max_days == offer.days } else { max_days is none }
+  claim if preview(state, corners, terms) returns shown
+      and shown.choices.has(offer)
+      and assemble(state, corners, terms, max_days) returns made {
+    made.window == offer.window and made.tiles.size == offer.tile_count
+  }
+}
+
+// Whatever its limit, an order gets a window that the preview showed.
+pub proof fn no_choice_is_hidden(
+  state: State,
+  corners: [Corner],
+  terms: Terms,
+  max_days: MaxDays?,
+) {
+  claim if preview(state, corners, terms) returns shown
+      and assemble(state, corners, terms, max_days) returns made {
+    match made.window {
+      some(dates) => any offer in shown.choices {
+        offer.window == dates and offer.tile_count == made.tiles.size
+      }
+      none => shown.choices.size == 0
+    }
+  }
+}
+
 fn dates_of(days: Window) -> Dates {
+  claim promises.days_of(result) == days
+
   Dates { from: Date.from_day_number(days.first), to: Date.from_day_number(days.last) }
 }
 
@@ -114,11 +190,12 @@ fn refusal(why: BadOutline) -> error.Error {
   }
 }
 
-// Each candidate is a tile of this square, just as the archive has it.
-spec fn are_genuine(candidates: [Candidate], state: State, square: Square) -> Bool {
+// Each candidate is a tile of this square from the order's dates, just as the archive has it.
+spec fn are_genuine(candidates: [Candidate], state: State, square: Square, terms: Terms) -> Bool {
   every candidate in candidates {
     state.tiles.row(candidate.id) is some(tile)
       and tile.label.square == square
+      and is_in_dates(tile.label, terms)
       and candidate.taken_at == tile.label.taken_at
       and candidate.cloud == tile.label.cloud
       and candidate.is_withdrawn == (state.withdrawal_of(candidate.id) is not none)
@@ -139,7 +216,7 @@ spec fn are_complete(candidates: [Candidate], state: State, square: Square, term
 fn candidates_for(state: State, squares: [Square], terms: Terms) -> List<List<Candidate>> {
   claim if succeeds {
     result.size == squares.size and every i in 0..squares.size {
-      are_genuine(result[i], state, squares[i])
+      are_genuine(result[i], state, squares[i], terms)
         and are_complete(result[i], state, squares[i], terms)
     }
   }
@@ -164,7 +241,7 @@ fn key_range(square: Square, terms: Terms) -> (Place, Place) {
 }
 
 fn candidates_in(state: State, square: Square, terms: Terms) -> List<Candidate> {
-  claim are_genuine(result, state, square)
+  claim are_genuine(result, state, square, terms)
   claim are_complete(result, state, square, terms)
 
   (start, end) = key_range(square, terms)
@@ -172,7 +249,7 @@ fn candidates_in(state: State, square: Square, terms: Terms) -> List<Candidate> 
   // Whole tiles are read one at a time, since a list of them might not fit in a request's memory.
   var candidates = List<Candidate>()
   for row in state.tiles.all_by(it => it.place).from(start).before(end) {
-    invariant are_genuine(candidates, state, square)
+    invariant are_genuine(candidates, state, square, terms)
     invariant every other: Text {
       if state.tiles.row(other) is some(tile)
           and tile.label.square == square
@@ -192,13 +269,47 @@ fn candidate_of(state: State, id: Str, tile: Tile) -> Candidate {
   Candidate { id, taken_at, cloud, is_withdrawn: state.find_withdrawal(id, tile) is not none }
 }
 
+fn usable_day(state: State, id: Str, tile: Tile, terms: Terms) -> Tick? {
+  claim if state.tiles.row(id) == tile {
+    if is_usable(state, id, terms) { result == promises.day_of(state, id) } else { result is none }
+  }
+
+  candidate = candidate_of(state, id, tile)
+  if terms.accept(candidate) { candidate.day() } else { none }
+}
+
+spec fn has_usable_tile(state: State, square: Square, terms: Terms, day: Int) -> Bool {
+  any id: Text {
+    square_of(state, id) == square
+      and is_usable(state, id, terms)
+      and promises.day_of(state, id) == day
+  }
+}
+
 // Returns each day once, however many tiles it has.
 fn usable_days_in(state: State, square: Square, terms: Terms) -> List<Tick> {
+  claim every window: Window {
+    (any day in result { window.first <= day <= window.last })
+      == promises.has_tile_on(state, square, terms, window)
+  }
+
   (start, end) = key_range(square, terms)
   var days = List<Tick>()
   for row in state.tiles.all_by(it => it.place).from(start).before(end) {
-    candidate = candidate_of(state, row.key(), row.value())
-    if terms.accept(candidate) and days.last() != candidate.day() { days.push(candidate.day()) }
+    invariant every day in days { has_usable_tile(state, square, terms, day) }
+    invariant every other: Text {
+      if state.tiles.row(other) is some(tile)
+          and tile.label.square == square
+          and is_in_dates(tile.label, terms) {
+        _rest.rows_left().has(other)
+          or not is_usable(state, other, terms)
+          or days.has(promises.day_of(state, other))
+      }
+    }
+
+    day = usable_day(state, row.key(), row.value(), terms) else continue
+    prove square_of(state, row.key()) == square
+    if days.last() != day { days.push(day) }
   }
 
   days
@@ -240,6 +351,22 @@ spec fn is_sorted_out(
     }
 }
 
+// Each reason was worked out from its own square's candidates.
+spec fn are_explained(
+  terms: Terms,
+  squares: [Square],
+  found: [List<Candidate>],
+  unavailable: [Unavailable],
+) -> Bool {
+  squares.size == found.size and every missing in unavailable {
+    any i in 0..squares.size {
+      missing.square() == squares[i]
+        and missing.why is some(why)
+        and picker.is_first_reason(why, terms, found[i])
+    }
+  }
+}
+
 // Returns the ids of the tiles that were chosen, and the squares that got none.
 fn sort_out(
   terms: Terms,
@@ -249,11 +376,13 @@ fn sort_out(
 ) -> (List<Text>, List<Unavailable>) {
   proved require squares.size == found.size and squares.size == chosen.size
   claim is_sorted_out(squares, chosen, result.0, squares_of(result.1))
+  claim are_explained(terms, squares, found, result.1)
 
   var tiles = List<Text>(), unavailable = List<Unavailable>()
   for i, square in squares {
     invariant tiles == ids_of(chosen[..i])
     invariant squares_of(unavailable) == left_out(squares[..i], chosen[..i])
+    invariant are_explained(terms, squares, found, unavailable)
 
     if chosen[i] is some(tile) {
       tiles.push(tile.id)

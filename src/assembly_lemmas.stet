@@ -9,22 +9,41 @@ spec data Steps {
   manifest: Manifest,
 }
 
-// Each square's candidates were found, and it got an acceptable one unless it has none.
+// Each square's candidates were found, and any tile that it got is an acceptable one of those.
 spec fn were_taken(state: State, steps: Steps) -> Bool {
   Steps { squares, found, chosen, manifest } = steps
   found.size == squares.size
     and chosen.size == squares.size
     and (every i in 0..squares.size {
-      are_genuine(found[i], state, squares[i])
+      are_genuine(found[i], state, squares[i], manifest.terms)
         and are_complete(found[i], state, squares[i], manifest.terms)
     })
     and (every i in 0..squares.size {
-      match chosen[i] {
-        some(tile) => found[i].has(tile) and is_acceptable(manifest.terms, tile)
-        none => every tile in found[i] { not is_acceptable(manifest.terms, tile) }
-      }
+      if chosen[i] is some(tile) { found[i].has(tile) and is_acceptable(manifest.terms, tile) }
     })
     and is_sorted_out(squares, chosen, manifest.tiles, squares_of(manifest.unavailable))
+}
+
+// A square got no tile only if it has none or, with a limit, none in the window.
+spec fn are_rightly_left_out(steps: Steps) -> Bool {
+  Steps { found, chosen, manifest, .. } = steps
+  chosen.size == found.size and every i in 0..found.size {
+    if chosen[i] is none {
+      if manifest.max_days is not none and manifest.window is some(dates) {
+        not picker.has_tile_on(promises.days_of(dates), manifest.terms, found[i])
+      } else {
+        not picker.is_available(manifest.terms, found[i])
+      }
+    }
+  }
+}
+
+spec fn serves_all_on(steps: Steps, days: Window) -> Bool {
+  steps.chosen.size == steps.found.size and every i in 0..steps.found.size {
+    if picker.has_tile_on(days, steps.manifest.terms, steps.found[i]) {
+      steps.chosen[i] is not none
+    }
+  }
 }
 
 spec fn are_inside(chosen: [Candidate?], windows: Windows) -> Bool {
@@ -38,7 +57,7 @@ spec fn are_inside(chosen: [Candidate?], windows: Windows) -> Bool {
 proof fn promises_are_kept(state: State, steps: Steps, windows: Windows?) {
   spec manifest = steps.manifest
 
-  require were_taken(state, steps)
+  require were_taken(state, steps) and are_rightly_left_out(steps)
   require outline.is_in_order(steps.squares)
   require every square: Square {
     steps.squares.has(square) == outline.overlaps(manifest.outline, square)
@@ -54,7 +73,7 @@ proof fn promises_are_kept(state: State, steps: Steps, windows: Windows?) {
   claim promises.lists_each_square_once(state, manifest)
   claim every id in manifest.tiles { is_usable(state, id, manifest.terms) }
   claim every id: Text {
-    if is_usable(state, id, manifest.terms) and square_of(state, id) is some(square) {
+    if is_owed(state, manifest, id) and square_of(state, id) is some(square) {
       not squares_of(manifest.unavailable).has(square)
     }
   } by {
@@ -76,10 +95,15 @@ proof fn promises_are_kept(state: State, steps: Steps, windows: Windows?) {
   }
 }
 
+spec fn is_owed(state: State, manifest: Manifest, id: Text) -> Bool {
+  is_usable(state, id, manifest.terms) and not promises.is_beyond_limit(state, manifest, id)
+}
+
 // What `picker.choose` claims of its windows.
 spec fn is_best(steps: Steps, windows: Windows) -> Bool {
   terms = steps.manifest.terms
   are_inside(steps.chosen, windows)
+    and serves_all_on(steps, windows.days)
     and (any item in steps.chosen { item is not none })
     and (every rival: Window {
       if picker.days_serve(rival, windows.days, terms, steps.found) {
@@ -147,25 +171,25 @@ proof fn usable_is_found(state: State, steps: Steps, i: Int, id: Text) {
 }
 
 proof fn unavailable_has_no_tile(state: State, steps: Steps, id: Text) {
-  require were_taken(state, steps)
-  claim if is_usable(state, id, steps.manifest.terms) and square_of(state, id) is some(square) {
+  require were_taken(state, steps) and are_rightly_left_out(steps)
+  claim if is_owed(state, steps.manifest, id) and square_of(state, id) is some(square) {
     not squares_of(steps.manifest.unavailable).has(square)
   }
 
   prove every i in 0..steps.squares.size {
-    if is_usable(state, id, steps.manifest.terms) and square_of(state, id) == steps.squares[i] {
+    if is_owed(state, steps.manifest, id) and square_of(state, id) == steps.squares[i] {
       steps.chosen[i] is not none
     }
+  } by {
+    usable_is_found(state, steps, i, id)
   }
 }
 
-// If each chosen tile has a stand-in within two windows, then each available square has a candidate
-// there.
+// If each chosen tile has a stand-in within two windows, then each square that got one has a
+// candidate there.
 proof fn stand_ins_serve(state: State, steps: Steps, days: Window, span: Window) {
   require were_taken(state, steps) and promises.span_serves(state, steps.manifest, days, span)
-  claim picker.span_serves(span, days, steps.manifest.terms, steps.found)
-
-  prove every i in 0..steps.squares.size {
+  claim every i in 0..steps.squares.size {
     if steps.chosen[i] is not none {
       has_candidate_within(steps.found[i], steps.manifest.terms, days, span)
     }
@@ -195,6 +219,7 @@ proof fn stand_in_serves(state: State, steps: Steps, days: Window, span: Window,
 
 proof fn stand_ins_serve_days(state: State, steps: Steps, days: Window, rival: Window) {
   require were_taken(state, steps) and promises.days_serve(state, steps.manifest, rival)
+  require serves_all_on(steps, days)
   claim picker.days_serve(rival, days, steps.manifest.terms, steps.found)
 
   stand_ins_serve(state, steps, rival, Window { first: -(1 << 59), last: 1 << 59 })
@@ -265,6 +290,105 @@ proof fn newest_of_square(state: State, steps: Steps, windows: Windows, i: Int) 
       }
     } by {
       usable_is_found(state, steps, i, id)
+    }
+  }
+}
+
+proof fn window_is_fullest(state: State, steps: Steps, windows: Windows?) {
+  spec manifest = steps.manifest
+
+  require were_taken(state, steps) and are_rightly_left_out(steps)
+  require match windows {
+    none => manifest.window is none and every item in steps.chosen { item is none }
+    some(best) => manifest.window is some(dates)
+      and promises.days_of(dates) == best.days
+      and are_inside(steps.chosen, best)
+      and picker.is_fullest(best.days, manifest.terms, steps.found, manifest.max_days)
+  }
+
+  claim promises.has_fullest_window(state, steps.squares, manifest)
+  claim promises.keeps_its_limit(manifest)
+
+  prove every days: Window {
+    promises.covered(state, steps.squares, manifest.terms, days)
+      == picker.covered(days, manifest.terms, steps.found)
+  } by {
+    covers_agree(state, steps, days, steps.squares.size)
+  }
+
+  if windows is some(best) {
+    tiles_are_counted(manifest.terms, steps.found, steps.chosen, best.days)
+  }
+}
+
+// Of the first n squares, as many have a tile on these days in the archive as among the candidates.
+proof fn covers_agree(state: State, steps: Steps, days: Window, n: Int) {
+  spec terms = steps.manifest.terms
+
+  require were_taken(state, steps) and 0 <= n <= steps.squares.size
+
+  claim promises.covered(state, steps.squares[..n], terms, days)
+    == picker.covered(days, terms, steps.found[..n])
+
+  if n > 0 {
+    covers_agree(state, steps, days, n - 1)
+    candidates_tell_all(state, steps.squares[n - 1], terms, steps.found[n - 1], days)
+  }
+}
+
+proof fn candidates_tell_all(
+  state: State,
+  square: Square,
+  terms: Terms,
+  found: [Candidate],
+  days: Window,
+) {
+  require are_genuine(found, state, square, terms) and are_complete(found, state, square, terms)
+  claim promises.has_tile_on(state, square, terms, days) == picker.has_tile_on(days, terms, found)
+}
+
+proof fn tiles_are_counted(
+  terms: Terms,
+  found: [List<Candidate>],
+  chosen: [Candidate?],
+  days: Window,
+) {
+  require found.size == chosen.size
+  require every i in 0..found.size {
+    (chosen[i] is not none) == picker.has_tile_on(days, terms, found[i])
+  }
+
+  claim ids_of(chosen).size == picker.covered(days, terms, found)
+
+  if found.size > 0 {
+    tiles_are_counted(terms, found[..found.size - 1], chosen[..found.size - 1], days)
+  }
+}
+
+proof fn reasons_are_true(state: State, steps: Steps) {
+  spec terms = steps.manifest.terms
+
+  require were_taken(state, steps)
+  require are_explained(terms, steps.squares, steps.found, steps.manifest.unavailable)
+
+  claim promises.gives_true_reasons(state, steps.manifest)
+
+  prove every i in 0..steps.squares.size {
+    every why: Why {
+      if picker.is_first_reason(why, terms, steps.found[i]) {
+        why == promises.reason_for(state, steps.squares[i], terms)
+      }
+    }
+  } by {
+    reason_is_true(state, steps.squares[i], terms, steps.found[i])
+  }
+}
+
+proof fn reason_is_true(state: State, square: Square, terms: Terms, found: [Candidate]) {
+  require are_genuine(found, state, square, terms) and are_complete(found, state, square, terms)
+  claim every why: Why {
+    if picker.is_first_reason(why, terms, found) {
+      why == promises.reason_for(state, square, terms)
     }
   }
 }

@@ -206,6 +206,15 @@ fn save(edit state: State, edit tx: Tx, draft: Manifest) -> Text {
 data Inquiry is Json { outline: List<Corner>, from: Date, to: Date, max_cloud: CloudCover }
 
 fn preview(caller: SignedIn<Text>, request: Request, inquiry: Inquiry) -> Preview {
+  // It's only for a customer, and is of the outline and the terms that were sent.
+  claim before assembly.preview(seen, corners, asked) {
+    seen.roles.row(caller.id) == :customer
+      and corners == inquiry.outline
+      and asked == Terms { from: inquiry.from, to: inquiry.to, max_cloud: inquiry.max_cloud }
+  }
+
+  claim if succeeds { assembly.preview returned result }
+
   terms = checked_terms(inquiry.from, inquiry.to, inquiry.max_cloud)
   database.read(request, state => {
     _ = access.viewer_for(state, caller, :order)

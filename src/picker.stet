@@ -3,7 +3,7 @@
 // one day aren't mixed needlessly.
 import json { Json }
 import time { Date }
-import ./coverage { MaxDays, Tally }
+import ./coverage { holds_its_own, is_within, MaxDays, Tally }
 import ./labels { CloudCover }
 import ./window { covers, is_no_worse, Tick, tightest, Window }
 
@@ -26,9 +26,21 @@ pub Why is Json
 
 // Takes the candidates, from the order's dates alone, of a square that got no tile.
 pub fn why_unavailable(terms: Terms, candidates: [Candidate]) -> Why {
+  claim is_first_reason(result, terms, candidates)
+
   if candidates.any(tile => terms.accept(tile)) { return :outside_window }
   if candidates.any(tile => not tile.is_withdrawn) { return :too_cloudy }
   if candidates.is_empty() { :no_tile } else { :withdrawn }
+}
+
+pub spec fn is_first_reason(why: Why, terms: Terms, candidates: [Candidate]) -> Bool {
+  match why {
+    :outside_window => is_available(terms, candidates)
+    :too_cloudy => not is_available(terms, candidates)
+      and any tile in candidates { not tile.is_withdrawn }
+    :withdrawn => candidates.size > 0 and every tile in candidates { tile.is_withdrawn }
+    :no_tile => candidates.size == 0
+  }
 }
 
 // Takes each square's candidates, in any order.
@@ -60,6 +72,9 @@ pub fn choose(terms: Terms, squares: [List<Candidate>], max_days: MaxDays?) -> C
     any chosen in result.tiles { chosen is not none }
   }
 
+  // The dates are within the limit, and no others that are would cover more squares.
+  claim if result.windows is some(windows) { is_fullest(windows.days, terms, squares, max_days) }
+
   // No other dates that would serve the same squares are fewer, or as few and newer.
   claim if result.windows is some(windows) {
     every rival: Window {
@@ -83,6 +98,12 @@ pub fn choose(terms: Terms, squares: [List<Candidate>], max_days: MaxDays?) -> C
 
   days = best_days(terms, squares, max_days)
     else return Choice { windows: none, tiles: List.filled(squares.size, none) }
+  prove every rival: Window {
+    if days_serve(rival, days, terms, squares) { is_no_worse(days, rival) }
+  } by {
+    compare_cover(rival, days, terms, squares)
+  }
+
   windows = Windows { days, span: tightest_span(terms, squares, days) }
   Choice { windows, tiles: squares.map(candidates => newest(terms, candidates, windows)) }
 }
@@ -107,6 +128,35 @@ pub spec fn is_available(terms: Terms, candidates: [Candidate]) -> Bool {
 
 pub spec fn has_tile_on(days: Window, terms: Terms, candidates: [Candidate]) -> Bool {
   any tile in candidates { is_acceptable(terms, tile) and is_on(days, tile) }
+}
+
+pub spec fn covered(days: Window, terms: Terms, squares: [List<Candidate>]) -> Int {
+  squares.count(candidates => has_tile_on(days, terms, candidates))
+}
+
+pub spec fn is_fullest(
+  days: Window,
+  terms: Terms,
+  squares: [List<Candidate>],
+  max_days: MaxDays?,
+) -> Bool {
+  covered(days, terms, squares) > 0 and is_within(days, max_days) and every rival: Window {
+    if is_within(rival, max_days) {
+      holds_its_own(days, covered(days, terms, squares), rival, covered(rival, terms, squares))
+    }
+  }
+}
+
+// Dates that serve the same squares cover at least as many, and the same number only if they serve
+// no other.
+proof fn compare_cover(a: Window, b: Window, terms: Terms, squares: [List<Candidate>]) {
+  claim if days_serve(a, b, terms, squares) {
+    covered(b, terms, squares) <= covered(a, terms, squares)
+      and (covered(b, terms, squares) == covered(a, terms, squares))
+        == days_serve(b, a, terms, squares)
+  }
+
+  if squares.size > 0 { compare_cover(a, b, terms, squares[..squares.size - 1]) }
 }
 
 // Each square that has a tile on `days` has one on the rival's dates too.
@@ -156,21 +206,54 @@ fn best_days(terms: Terms, squares: [List<Candidate>], max_days: MaxDays?) -> Wi
     }
   }
 
-  claim if result is some(days) {
-    every rival: Window {
-      if days_serve(rival, days, terms, squares) { is_no_worse(days, rival) }
-    }
-  }
+  claim if result is some(days) { is_fullest(days, terms, squares, max_days) }
 
   match max_days {
-    none => tightest(squares.map(candidates => usable_days(terms, candidates)))
+    none => tightest_days(terms, squares)
     some(limit) => fullest_days(terms, squares, limit)
   }
 }
 
+fn tightest_days(terms: Terms, squares: [List<Candidate>]) -> Window? {
+  claim (result is none) == every candidates in squares { not is_available(terms, candidates) }
+  claim if result is some(days) {
+    every candidates in squares {
+      if is_available(terms, candidates) { has_tile_on(days, terms, candidates) }
+    }
+  }
+
+  claim if result is some(days) { is_fullest(days, terms, squares, none) }
+
+  best = tightest(squares.map(candidates => usable_days(terms, candidates)))
+  prove every rival: Window {
+    if best is some(days) {
+      holds_its_own(days, covered(days, terms, squares), rival, covered(rival, terms, squares))
+    }
+  } by {
+    if best is some(days) {
+      compare_cover(days, rival, terms, squares)
+      prove days_serve(days, rival, terms, squares)
+      prove if days_serve(rival, days, terms, squares) { is_no_worse(days, rival) }
+    }
+  }
+
+  best
+}
+
 fn fullest_days(terms: Terms, squares: [List<Candidate>], max_days: MaxDays) -> Window? {
+  claim (result is none) == every candidates in squares { not is_available(terms, candidates) }
+  claim if result is some(days) { is_fullest(days, terms, squares, max_days) }
+
   var tally = Tally()
-  for candidates in squares { tally.add_square(usable_days(terms, candidates)) }
+  for at, candidates in squares {
+    invariant every days: Window { tally.covered(days) == covered(days, terms, squares[..at]) }
+
+    tally.add_square(usable_days(terms, candidates))
+  }
+
+  spec always = Window { first: -(1 << 59), last: 1 << 59 }
+  prove (tally.covered(always) == 0)
+    == every candidates in squares { not is_available(terms, candidates) }
   tally.fullest_windows(max_days).last()?.days
 }
 

@@ -1,11 +1,12 @@
 // What a manifest promises its customer, in terms of the whole archive. Only claims use this.
+import ./coverage { holds_its_own, is_within, MaxDays }
 import ./labels { Square }
 import ./outline { overlaps }
-import ./picker { Terms }
+import ./picker { Terms, Why }
 import ./state { Dates, Manifest, State }
 import ./window { is_no_worse, Window }
 
-// All of the promises below.
+// All of the promises below but `has_fullest_window`, which takes the field's squares.
 pub spec fn are_kept(state: State, manifest: Manifest) -> Bool {
   lists_each_square_once(state, manifest)
     and has_only_usable_tiles(state, manifest)
@@ -14,6 +15,8 @@ pub spec fn are_kept(state: State, manifest: Manifest) -> Bool {
     and has_tightest_dates(state, manifest)
     and has_tightest_span(state, manifest)
     and has_newest_tiles(state, manifest)
+    and keeps_its_limit(manifest)
+    and gives_true_reasons(state, manifest)
 }
 
 pub spec fn square_of(state: State, id: Text) -> Square? { state.tiles.row(id)?.label.square }
@@ -63,6 +66,79 @@ pub spec fn is_beyond_limit(state: State, manifest: Manifest, id: Text) -> Bool 
   manifest.max_days is not none
     and manifest.window is some(dates)
     and not is_on(state, id, days_of(dates))
+}
+
+pub spec fn keeps_its_limit(manifest: Manifest) -> Bool {
+  if manifest.window is some(dates) and manifest.max_days is some(limit) {
+    dates.to.day_number() - dates.from.day_number() + 1 <= limit
+  }
+}
+
+// `squares` is the field's. Each one that the window covers has a tile, and there's no window only
+// if none could be covered.
+pub spec fn has_fullest_window(state: State, squares: [Square], manifest: Manifest) -> Bool {
+  match manifest.window {
+    none => every days: Window { covered(state, squares, manifest.terms, days) == 0 }
+    some(dates) => is_fullest(state, squares, manifest.terms, manifest.max_days, days_of(dates))
+      and manifest.tiles.size == covered(state, squares, manifest.terms, days_of(dates))
+  }
+}
+
+// No other window within the limit covers more squares. Of those that cover as many, none has fewer
+// dates, or as few and is newer.
+pub spec fn is_fullest(
+  state: State,
+  squares: [Square],
+  terms: Terms,
+  max_days: MaxDays?,
+  days: Window,
+) -> Bool {
+  count = covered(state, squares, terms, days)
+  count > 0 and is_within(days, max_days) and every rival: Window {
+    if is_within(rival, max_days) {
+      holds_its_own(days, count, rival, covered(state, squares, terms, rival))
+    }
+  }
+}
+
+pub spec fn covered(state: State, squares: [Square], terms: Terms, days: Window) -> Int {
+  squares.count(square => has_tile_on(state, square, terms, days))
+}
+
+pub spec fn has_tile_on(state: State, square: Square, terms: Terms, days: Window) -> Bool {
+  any id: Text {
+    square_of(state, id) == square and is_usable(state, id, terms) and is_on(state, id, days)
+  }
+}
+
+// An `outside_window` square has no usable tile in the window, by `withholds_no_square`.
+pub spec fn gives_true_reasons(state: State, manifest: Manifest) -> Bool {
+  every missing in manifest.unavailable {
+    missing.why == reason_for(state, missing.square(), manifest.terms)
+  }
+}
+
+pub spec fn reason_for(state: State, square: Square, terms: Terms) -> Why {
+  if any id: Text {
+    is_considered(state, id, square, terms) and is_usable(state, id, terms)
+  } {
+    :outside_window
+  } else if any id: Text {
+    is_considered(state, id, square, terms) and state.withdrawal_of(id) is none
+  } {
+    :too_cloudy
+  } else if any id: Text { is_considered(state, id, square, terms) } {
+    :withdrawn
+  } else {
+    :no_tile
+  }
+}
+
+// It's a tile of this square, from the order's dates.
+pub spec fn is_considered(state: State, id: Text, square: Square, terms: Terms) -> Bool {
+  state.tiles.row(id) is some(tile)
+    and tile.label.square == square
+    and terms.from.start_of_day() <= tile.label.taken_at < terms.to.start_of_day() + 24h
 }
 
 // The window runs from the earliest tile's date to the latest's, and is none if there are no tiles.

@@ -49,6 +49,15 @@ pub fn tightest(squares: [List<Tick>]) -> Window? {
 
 // Takes all of the squares' gaps, in any order. One that several squares have need only come once.
 pub fn tightest_past(take gaps: List<Gap>) -> Window? {
+  proved require gaps.size == 0 or any gap in gaps { gap.after == long_ago }
+  proved require every gap in gaps { gap.before != long_ago }
+  claim if result is some(window) { (old gaps).size > 0 and escapes(window, old gaps) }
+  claim every rival: Window {
+    if (old gaps).size > 0 and escapes(rival, old gaps) {
+      result is some(window) and is_no_worse(window, rival)
+    }
+  }
+
   gaps.sort_by_int(gap => -gap.before)
   tightest_escape(gaps)
 }
@@ -66,6 +75,11 @@ pub spec fn escapes(window: Window, gaps: [Gap]) -> Bool {
   every gap in gaps { window.first <= gap.after or gap.before <= window.last }
 }
 
+// The gap ends at its square's first tile in the window.
+pub spec fn leads_into(gap: Gap, window: Window) -> Bool {
+  gap.after < window.first <= gap.before <= window.last
+}
+
 pub fn gaps_between(times: [Tick]) -> List<Gap> {
   proved require every j in 0..times.size {
     every i in 0..j { times[i] <= times[j] }
@@ -75,7 +89,14 @@ pub fn gaps_between(times: [Tick]) -> List<Gap> {
     escapes(window, result) == any time in times { window.first <= time <= window.last }
   }
 
+  claim every window: Window {
+    result.count(gap => leads_into(gap, window))
+      == Int(any time in times { window.first <= time <= window.last })
+  }
+
   claim result.size > 0 and result[0].after == long_ago
+  claim every gap in result { gap.before != long_ago }
+  claim times.size == 0 or every gap in result { gap.after != long_ago or gap.before != far_ahead }
 
   var gaps = List<Gap>(), previous: Bound = long_ago
   for at, time in times {
@@ -84,6 +105,11 @@ pub fn gaps_between(times: [Tick]) -> List<Gap> {
       escapes(window, gaps)
         == (previous < window.first and previous <= window.last
           or any earlier in times[..at] { window.first <= earlier <= window.last })
+    }
+
+    invariant every window: Window {
+      gaps.count(gap => leads_into(gap, window))
+        == Int(any earlier in times[..at] { window.first <= earlier <= window.last })
     }
 
     gaps.push(Gap { after: previous, before: time })
