@@ -180,8 +180,6 @@ proof fn unavailable_has_no_tile(state: State, steps: Steps, id: Text) {
     if is_owed(state, steps.manifest, id) and square_of(state, id) == steps.squares[i] {
       steps.chosen[i] is not none
     }
-  } by {
-    usable_is_found(state, steps, i, id)
   }
 }
 

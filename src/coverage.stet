@@ -168,15 +168,8 @@ fn rising(covers: [Cover]) -> List<Cover> {
   }
 
   var fullest = List<Cover>(), most = 0
-  for at, cover in covers {
+  for cover in covers {
     invariant most == (fullest.last()?.count else 0) and are_rising(fullest)
-    invariant every kept in fullest {
-      0 < kept.count <= most and width_of(kept.days) < at and covers.has(kept)
-    }
-
-    invariant every seen in covers[..at] {
-      seen.count <= 0 or is_matched(seen.days, seen.count, fullest)
-    }
 
     if cover.count > most {
       fullest.push(cover)
@@ -197,11 +190,7 @@ fn fullest_of_each_width(gaps: [SharedGap], max_days: MaxDays) -> List<Cover> {
   var best =
     List.filled_by(max_days, width => Cover { days: Window { first: 0, last: width }, count: 0 })
   for at, gap in gaps {
-    invariant best.size == max_days and are_counted(gaps, best)
-    invariant every cover in best {
-      cover.count == 0 or any tried in gaps[..at] { tried.key.before == cover.days.first }
-    }
-
+    // No window that starts on a day that we've passed beats the best of its width.
     invariant every tried in gaps[..at] { is_tried(gaps, best, tried.key.before) }
 
     first = gap.key.before
@@ -248,7 +237,6 @@ fn counts_from(gaps: [SharedGap], start: Size, max_days: MaxDays) -> List<Int> {
   var counts = List<Int>(), count = 0, next = start
   for width in 0..max_days {
     invariant counts.size == width and start <= next <= gaps.size
-    invariant count == count_since(gaps[..next], first)
     invariant every passed in gaps[..next] { passed.key.before < first + width }
     invariant every days: Window {
       if days.first == first and 0 <= width_of(days) < width {
@@ -258,7 +246,6 @@ fn counts_from(gaps: [SharedGap], start: Size, max_days: MaxDays) -> List<Int> {
 
     while next < gaps.size and gaps[next].key.before <= first + width {
       invariant start <= next <= gaps.size and count == count_since(gaps[..next], first)
-      invariant every passed in gaps[..next] { passed.key.before <= first + width }
 
       if gaps[next].key.after < first { count += gaps[next].value }
       next += 1

@@ -18,10 +18,6 @@ proof fn later_gaps_add_nothing(gaps: [SharedGap], next: Int, days: Window) {
   require 0 <= next <= gaps.size
   require every i, gap in gaps { (i < next) == (gap.key.before <= days.last) }
   claim count_in(gaps, days) == count_since(gaps[..next], days.first)
-
-  prove count_in(gaps[next..], days) == 0
-  prove count_in(gaps[..next], days) == count_since(gaps[..next], days.first)
-  prove gaps == gaps[..next] + gaps[next..]
 }
 
 // Item i has i + 1 dates, and its true count unless it's still empty.
@@ -89,16 +85,9 @@ proof fn any_rival_is_matched(gaps: [SharedGap], best: [Cover], steps: [Cover], 
   claim is_matched(rival, count_in(gaps, rival), steps)
   decreases rival.last - rival.first
 
-  prove any gap in gaps { leads_into(gap.key, rival) }
-
   if every gap in gaps { gap.key.before != rival.first } {
     spec shorter = Window { first: rival.first + 1, last: rival.last }
-    prove count_in(gaps, rival) <= count_in(gaps, shorter)
     any_rival_is_matched(gaps, best, steps, shorter)
-  } else {
-    spec cover = best[width_of(rival)]
-    prove holds_its_own(cover.days, cover.count, rival, count_in(gaps, rival))
-    prove is_matched(cover.days, cover.count, steps)
   }
 }
 

@@ -98,12 +98,6 @@ pub fn choose(terms: Terms, squares: [List<Candidate>], max_days: MaxDays?) -> C
 
   days = best_days(terms, squares, max_days)
     else return Choice { windows: none, tiles: List.filled(squares.size, none) }
-  prove every rival: Window {
-    if days_serve(rival, days, terms, squares) { is_no_worse(days, rival) }
-  } by {
-    compare_cover(rival, days, terms, squares)
-  }
-
   windows = Windows { days, span: tightest_span(terms, squares, days) }
   Choice { windows, tiles: squares.map(candidates => newest(terms, candidates, windows)) }
 }
@@ -230,11 +224,7 @@ fn tightest_days(terms: Terms, squares: [List<Candidate>]) -> Window? {
       holds_its_own(days, covered(days, terms, squares), rival, covered(rival, terms, squares))
     }
   } by {
-    if best is some(days) {
-      compare_cover(days, rival, terms, squares)
-      prove days_serve(days, rival, terms, squares)
-      prove if days_serve(rival, days, terms, squares) { is_no_worse(days, rival) }
-    }
+    if best is some(days) { compare_cover(days, rival, terms, squares) }
   }
 
   best
