@@ -110,7 +110,6 @@ pub fn Tally.choices(self) -> List<Cover> {
   }
 
   var covers = @fullest_windows(longest_limit)
-  spec steps = covers
   unlimited = tightest_past(@gaps.keys())
   prove if unlimited is some(days) {
     @is_fullest(days, none) and @covered(days) == @available
