@@ -31,6 +31,7 @@ None.
   assembled. An upload, or a withdrawal of a tile that wasn't chosen, may land between then and the
   reply, and doesn't change the window or a `why`.
 - A preview gets 400 even for a `max_days` of null, since the field is there.
+- A `max_days` may be written as 3.0, but not with an exponent or in quotes.
 - A list of manifests doesn't show `max_days`, just as it doesn't show an order's other terms.
 - When the archive has filled the server's memory, uploads and orders get 507. A small reserve keeps
   withdrawals, changes of role and deletions working.

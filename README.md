@@ -33,11 +33,37 @@ as $ann $api/manifests/$manifest
 The last call shows the manifest, with its one tile now flagged:
 ```json
 {"id":"…","created_at":"…","outline":[…],"from":"2026-11-01","to":"2026-11-30","max_cloud":10.00,
- "window":{"from":"2026-11-03","to":"2026-11-03"},
+ "max_days":null,"window":{"from":"2026-11-03","to":"2026-11-03"},
  "tiles":[{"id":"…","x":0,"y":0,"taken_at":"2026-11-03T14:00:00.000Z","cloud":2.50,"bytes":9,
    "sha256":"…","url":"/tiles/…/image","withdrawn":{"at":"…","reason":"striped"}}],
- "unavailable":[{"x":1,"y":0}],"withdrawn_count":1}
+ "unavailable":[{"x":1,"y":0,"why":"no_tile"}],"withdrawn_count":1}
 ```
+
+A customer can trade a few squares for closer dates. Here one square of three was only seen late:
+```sh
+for shot in 0,12 1,12 2,25; do
+  as $cordoba "$api/tiles?x=${shot%,*}&y=5&taken_at=2026-11-${shot#*,}T14:00:00Z&cloud=2" \
+    --data-binary "picture $shot"
+done
+terms='"outline":[[0,5],[3,5],[3,6],[0,6]],"from":"2026-11-01","to":"2026-11-30","max_cloud":10'
+as $ann $api/previews --json "{$terms}"
+as $ann $api/manifests --json "{$terms,\"max_days\":1}"
+```
+The preview shows two choices, and the order takes the first by sending its `days` as `max_days`:
+```json
+{"squares":3,"choices":[
+ {"days":1,"window":{"from":"2026-11-12","to":"2026-11-12"},"tile_count":2},
+ {"days":14,"window":{"from":"2026-11-12","to":"2026-11-25"},"tile_count":3}]}
+
+{"id":"…",…,"max_days":1,"window":{"from":"2026-11-12","to":"2026-11-12"},"tiles":[{…},{…}],
+ "unavailable":[{"x":2,"y":5,"why":"outside_window"}],"withdrawn_count":0}
+```
+
+**When you upgrade a server from before `max_days`,** each unavailable square in a saved manifest
+takes about 4 more bytes of memory, and tiles take no more. That's about a fifth more if such squares
+are all that it holds. If its memory is full or nearly so, first raise `STET_MEMORY` by a quarter, or
+withdrawals may get 507 until you do. The older server won't start once a manifest has a `why` or a
+`max_days`.
 
 **When you upgrade a server from before `label_only`,** its tiles take about 6% more memory, for an
 index that keeps uploads quick. If its memory is full or nearly so, first raise `STET_MEMORY` by a
@@ -53,7 +79,8 @@ tenth. Otherwise the index may use up the reserve, and withdrawals get 507 until
 | `GET /tiles?x&y` | a station, quality staff | Lists a square's tiles, newest first |
 | `GET /tiles/:id`, `GET /tiles/:id/image` | any role | Shows a tile, or downloads it. A withdrawn tile's image gets 410, except for quality staff |
 | `POST /tiles/:id/withdrawal` | quality staff | Withdraws a tile and its twins for good, with a `reason` that customers see. With `"label_only": true`, just that tile |
-| `POST /manifests` | a customer | Makes a manifest from `outline`, `from`, `to` and `max_cloud` |
+| `POST /manifests` | a customer | Makes a manifest from `outline`, `from`, `to`, `max_cloud` and an optional `max_days` |
+| `POST /previews` | a customer | Takes an order without `max_days`, and lists the windows that it could get. It saves nothing |
 | `GET /manifests` | a customer | Lists theirs, newest first, each with its `withdrawn_count` |
 | `GET /manifests/:id`, `DELETE /manifests/:id` | its customer | Shows it with the current flags, or deletes it |
 | `GET /healthz` | anyone | Says that the server is up |
@@ -70,6 +97,19 @@ gets the same manifest.
 - **The choice.** The window is the fewest dates that cover every square that can be covered. Within
   it, the tiles span the shortest time. Ties go to the newest, and then to the last upload. If no
   square can be covered, `window` is null.
+- **A limit.** With a `max_days` from 1 to 60, the window has at most that many dates, counting both
+  ends, and covers as many squares as it can. Ties go to the fewest dates, and then to the newest.
+  Its tiles are chosen as above, and the other squares are unavailable.
+- **Why a square is unavailable.** Of its tiles in the order's dates, one is acceptable but none is in
+  the window (`outside_window`), or else one isn't withdrawn (`too_cloudy`), or all are withdrawn
+  (`withdrawn`), or there are none (`no_tile`). A `why` is saved with its manifest, and never changes.
+  Manifests from before `max_days` show null for it and for each `why`.
+- **A preview** has the field's number of `squares`, and its `choices`: each window that the order
+  would get with some limit or with none, narrowest first. To order one, send its `days` as
+  `max_days`, or no limit if that's over 60. A preview is refused as its order would be, but works
+  when the quota or the archive is full. In a full archive a request gets about a hundredth of
+  `STET_MEMORY`. At 200 MB, that's enough for 10,000 squares with tiles on any of 120 dates. A
+  preview that needs more gets 503, and fewer dates need less.
 - **Withdrawals.** Tiles are *twins* if they have the same square and the same bytes, whatever their
   time, cloud cover or station. Quality staff choose between two kinds:
   - *If the picture is bad,* leave `label_only` out. This ordinary withdrawal takes all the twins too,
@@ -84,9 +124,9 @@ gets the same manifest.
   another. Those that were stored before `label_only` existed count as label only, so repeat one to
   take its twins.
 - **Sizes.** An image may have 256 MiB. An order may have 1,000 corners, 10,000 squares, and
-  1,000,000 tiles in those squares and dates, which takes a second or two. A customer may keep 10,000
-  manifests, with 1,000,000 squares and corners in all. Images are on disk, but each million tiles
-  take about 650 MB of memory.
+  1,000,000 tiles in those squares and dates, which takes a second or two, as does its preview. A
+  customer may keep 10,000 manifests, with 1,000,000 squares and corners in all. Images are on disk,
+  but each million tiles take about 650 MB of memory.
 
 ## What's proved, and what's tested
 The proofs trust the library's store, its indexes and its sign-in.
@@ -99,7 +139,10 @@ assembled (src/promises.stet):
   area is only tested, against two models that clip the outline. One is exact, and meets slivers of a
   millionth and the grid's edges.
 - No tile is withdrawn, too cloudy or outside the order's dates, and a square is unavailable only if
-  the archive has no such tile for it.
+  the archive has no such tile for it or, with a `max_days`, none in the window.
+- The window has no more dates than `max_days`, and no window within that limit covers more squares.
+  Of those that cover as many, none has fewer dates, or as few and is newer.
+- Each `why` is the first reason that fits that square's tiles in the order's dates.
 - The window runs from the earliest tile's date to the latest's. No narrower window of dates serves
   the same squares, and none as narrow is newer. The same holds for the span of time within those
   dates.
@@ -110,10 +153,21 @@ These proofs don't say which orders are refused. That's only tested: bad outline
 model, the limits on corners, squares and tiles at their edges, and that an order within them fits
 in a request's memory.
 
+**Proved of every preview that gets an answer** (src/assembly.stet):
+- Only a customer gets one, and it's of the outline and terms that were sent.
+- It counts the field's squares, and lists the window for each limit and for none, once and narrowest
+  first, and no other.
+- If the archive is the same, an order for a choice that gets an answer has just that window and
+  that number of tiles.
+
+Its refusals are only tested, and so is that it works when the quota or the memory is full. That
+uploads don't wait for it is tested by the slow script below.
+
 **Proved of saving and showing:**
-- The manifest that an order saves was assembled from the outline and terms that were sent. It's
-  assembled again only if one of its tiles was withdrawn meanwhile. That the reply is this manifest
-  is only tested, as are repeats under an idempotency key.
+- The manifest that an order saves was assembled from the outline, terms and limit that were sent.
+  It's assembled again only if one of its tiles was withdrawn meanwhile, and then keeps its limit and
+  all of the promises above. That the reply is this manifest is only tested, as are repeats under an
+  idempotency key.
 - A manifest is shown as it was saved, with each tile's own label. Just the withdrawn tiles are
   flagged, and `withdrawn_count` is their number, in a list too. Which manifests are on a list's
   page is only tested.
@@ -140,12 +194,13 @@ in a request's memory.
 **Only tested:** how requests and replies are read and written, the roles that the other routes ask
 for, the limits on an upload, what goes when an account is deleted, races, and that crashes and disk
 faults lose nothing that was acknowledged. The whole server is also compared with a plain list of
-tiles, over generated uploads, withdrawals, orders and power losses.
+tiles, over generated uploads, withdrawals, orders, previews and power losses.
 
 test/run.stet runs the largest image, field and outline through the built server, and
 test/full_archive.stet fills its memory. test/crowded_square.stet times 40,000 uploads to one square,
-and test/upgrade.stet starts on an older server's data. The gate leaves out the order with 1,000,000
-tiles, and its repeat once there are more, which take about five minutes and 5 GB of disk:
+and test/upgrade.stet and test/upgrade_manifest.stet start on older servers' data. The gate leaves
+out the orders and previews with 1,000,000 tiles, and a repeat once there are more, which take about
+five minutes and 5 GB of disk:
 ```sh
 stet build
 PROGRAM=$PWD/tmp/main DATA=$(mktemp -d) PORT=8099 URL=http://127.0.0.1:8099 \
