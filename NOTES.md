@@ -1,7 +1,11 @@
 # Notes
 
 ## Open questions about the spec
-None.
+- **Should an order get its old manifest once the archive would answer it differently?** The ticket on
+  repeated orders makes no exception for that. But the old one may by then have a withdrawn tile, a
+  wider or older window, or a wrong `why`, against rules 2, 3, 10, 11 and 12. Those rules are kept, so
+  that order gets 201 and a new manifest. A tile that only wins a tie counts too, such as a picture
+  that was reprocessed, since SPEC.md gives ties to the newest.
 
 ## Rules that must always hold
 1. Every square that overlaps my field is in my manifest once, and no other square is.
@@ -21,6 +25,8 @@ None.
 11. Each `why` was true when I ordered, and never changes.
 12. If the archive hasn't changed, ordering a choice gives me just the window and the number of tiles
     that the preview showed.
+13. An order that gets 200 adds no manifest, and takes none of my quota.
+14. The manifest that I get is my own, and is for just the outline, dates and limits that I sent.
 
 ## Other rules
 - A member has one role at a time. Being an admin isn't a role, and only lets one give roles.
@@ -30,6 +36,8 @@ None.
 - "When I ordered" is the one moment, between the request and its reply, at which the order was
   assembled. An upload, or a withdrawal of a tile that wasn't chosen, may land between then and the
   reply, and doesn't change the window or a `why`.
+- Matching orders that arrive together may make more than one manifest if an upload or a withdrawal
+  changes their answer meanwhile.
 - A preview gets 400 even for a `max_days` of null, since the field is there.
 - A `max_days` may be written as 3.0, but not with an exponent or in quotes.
 - A list of manifests doesn't show `max_days`, just as it doesn't show an order's other terms.
