@@ -1,4 +1,5 @@
 // The stored data, and the rules that every change to it has to follow.
+import fnv
 import json { Json }
 import time { Date }
 import server/attachments
@@ -68,18 +69,33 @@ pub data Manifest {
   unavailable: List<Unavailable>,
 }
 
+// A hash of the order and its tiles. Different manifests may have the same one, though they hardly
+// ever do.
+pub fn Manifest.digest(self) -> u64 {
+  Terms { from, to, max_cloud } = @terms
+  var hash = fnv.hash_64("{from} {to} {max_cloud} {@max_days else 0}")
+  for (x, y) in @outline {
+    hash = fnv.hash_64(u64.wrap(x.units).le_bytes(), hash)
+    hash = fnv.hash_64(u64.wrap(y.units).le_bytes(), hash)
+  }
+
+  for id in @tiles { hash = fnv.hash_64(id, hash) }
+  hash
+}
+
 pub data Saved { created_at: Moment, manifest: Manifest }
 
 // A customer's quota. A manifest's size is its number of squares and corners.
 const max_manifests = 10_000
 const max_total_size = 1_000_000
 
-pub data ManifestIndexes { size: store.Index<Text> }
+pub data ManifestIndexes { size: store.Index<Text>, digest: store.Index<u64> }
 
 pub ManifestIndexes is store.Indexes<(Text, Text), Private<Saved>> {
   fn add_keys(edit self, key: (Text, Text), stored: Private<Saved>) {
     manifest = stored.read_for_index(@size).manifest
     @size.add_amount(key.0, manifest.tiles.size + manifest.unavailable.size + manifest.outline.size)
+    @digest.add(manifest.digest())
   }
 }
 

@@ -15,11 +15,14 @@ fn withdraw_picture(edit state: State, image: Str, reason: Reason = "blurred") {
   state.withdrawn_pictures.put(tile(image).picture(), withdrawal)
 }
 
-fn manifest(owner: Str, tiles: [Text] = ["good"]) -> Private<Saved> {
+fn contents(tiles: [Text]) -> Manifest {
   date = time.date(Moment.epoch())
   terms = Terms { from: date, to: date, max_cloud: 0 }
-  contents = Manifest { outline: [], terms, max_days: none, window: none, tiles, unavailable: [] }
-  Private(owner, Saved { created_at: Moment.epoch(), manifest: contents })
+  Manifest { outline: [], terms, max_days: none, window: none, tiles, unavailable: [] }
+}
+
+fn manifest(owner: Str, tiles: [Text] = ["good"]) -> Private<Saved> {
+  Private(owner, Saved { created_at: Moment.epoch(), manifest: contents(tiles) })
 }
 
 fn sample_state() -> State {
@@ -125,4 +128,32 @@ test "a customer's manifests fit their quota" {
   expect is_allowed("bo", state => add_manifests(edit state, "bo", 10_000, 100))
   expect not is_allowed("bo", state => add_manifests(edit state, "bo", 10_001, 1))
   expect not is_allowed("ann", state => add_manifests(edit state, "ann", 100, 10_000))
+}
+
+test "a digest finds a manifest among those that differ from it in one way" {
+  first = Manifest { ..contents(["good"]), outline: [(1, 2), (3, 4)] }
+  (terms, later) = (first.terms, Date.from_day_number(1))
+  all = [
+    first,
+    Manifest { ..first, outline: [(3, 4), (1, 2)] },
+    Manifest { ..first, outline: [(-1, 2), (3, 4)] },
+    Manifest { ..first, outline: [(1, 2), (3, 4.000001)] },
+    Manifest { ..first, terms: Terms { ..terms, from: later } },
+    Manifest { ..first, terms: Terms { ..terms, to: later } },
+    Manifest { ..first, terms: Terms { ..terms, max_cloud: 0.01 } },
+    Manifest { ..first, max_days: 1 },
+    Manifest { ..first, tiles: ["better"] },
+  ]
+
+  var state = State {}
+  for i, it in all {
+    state.manifests.put(("ann", "{i}"), Private("ann", Saved {
+      created_at: Moment.epoch(),
+      manifest: it,
+    }))
+  }
+
+  for i, wanted in all {
+    expect state.manifests.all_with_key(it => it.digest, wanted.digest()).keys() == [("ann", "{i}")]
+  }
 }
