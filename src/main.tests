@@ -757,7 +757,10 @@ test "an order past the quota is refused, until a manifest is deleted" with scen
   set_time_limit(5m)
   with_server(() => {
     (ann, bo) = (member("ann", "customer"), member("bo", "customer"))
-    for _ in 0..99 { expect order(ann, row_of(9_996)).status() == 201 }
+    for y in 1..=99 {
+      expect order(ann, "[[0,{y}],[9996,{y}],[9996,{y + 1}],[0,{y + 1}]]").status() == 201
+    }
+
     refused = order(ann, row_of(9_997))
     expect refused.status() == 409 and refused.text_at("message").contains("delete some")
     last = order(ann, row_of(9_996)).text_at("id")
@@ -765,6 +768,175 @@ test "an order past the quota is refused, until a manifest is deleted" with scen
     _ = add_scattered_tiles(member("station", "station"))
     expect preview_field(ann).body == scattered_preview()
     expect ann.delete("/manifests/{last}").status() == 204 and order(ann).status() == 201
+  })
+}
+
+const the_outline = "[[0,0],[3,0],[3,1],[0,1]]"
+
+const the_order =
+  `{"outline":[[0,0],[3,0],[3,1],[0,1]],"from":"2026-11-01","to":"2026-11-30","max_cloud":10}`
+
+fn send_order(client: TestClient, body: Str = the_order) -> Reply {
+  client.post("/manifests", body)
+}
+
+fn with_cloud(body: Str, max_cloud: Str) -> Text {
+  body.replace(`"max_cloud":10`, `"max_cloud":` + max_cloud)
+}
+
+// Returns the ids of the tiles that `the_order` gets.
+fn add_two_tiles(station: TestClient) -> List<Text> {
+  [add_2026_tile(station, 0, "11-03"), add_2026_tile(station, 1, "11-05")]
+}
+
+fn expect_match(reply: Reply, first: Reply) {
+  expect reply.status() == 200 and reply.body == first.body
+}
+
+fn manifest_count(client: TestClient) -> Int {
+  client.get("/manifests?limit=200").int_at("manifests.size")
+}
+
+fn delete_manifest(client: TestClient, id: Str) {
+  expect client.delete("/manifests/{id}").status() == 204
+}
+
+test "an order that's sent again gets 200 and its first manifest" with scenarios {
+  with_server(() => {
+    (station, ann) = (member("station", "station"), member("ann", "customer"))
+    ids = add_two_tiles(station)
+    first = send_order(ann)
+    expect tile_ids(first) == ids and reasons(first) == "2 no_tile"
+    expect first.json_at("window") == dates_in_2026("11-03", "11-05")
+    expect ann.get("/manifests/{created_id(first)}").body == first.body
+
+    wait(1m)
+    expect_match(send_order(ann), first)
+    for body in [
+      with_cloud(the_order, "10.00"),
+      the_order.replace("[3,0]", "[3.0,0.0]"),
+      the_order.replace("[0,0]", "[-0.0,0]"),
+      with_limit(the_order, "null"),
+    ] {
+      expect_match(send_order(ann, body), first)
+    }
+
+    elsewhere = "/tiles?x=50&y=50&taken_at=2026-11-04T14:00:00Z&cloud=2"
+    expect station.call_with_bytes("POST", elsewhere, "picture").status() == 201
+    kill()
+    start([])
+    expect_match(send_order(ann), first)
+    expect manifest_count(ann) == 1
+  })
+}
+
+test "an order that differs in any way has its own manifest" with scenarios {
+  with_server(() => {
+    ann = member("ann", "customer")
+    ids = add_two_tiles(member("station", "station"))
+    bodies: List<Text> = [
+      the_order,
+      with_cloud(the_order, "10.01"),
+      the_order.replace("11-01", "11-02"),
+      the_order.replace("11-30", "11-29"),
+      with_limit(the_order, "3"),
+      the_order.replace(the_outline, "[[3,0],[3,1],[0,1],[0,0]]"),
+      the_order.replace(the_outline, "[[0,0],[3,0],[3,1],[0,1],[0,0]]"),
+    ]
+
+    made = bodies.map(body => send_order(ann, body))
+    expect Set.of(made.map(it => created_id(it))).size == 7 and made.all(it => tile_ids(it) == ids)
+    for i, body in bodies { expect_match(send_order(ann, body), made[i]) }
+    expect manifest_count(ann) == 7
+  })
+}
+
+test "an order matches neither someone else's manifest nor a deleted one" with scenarios {
+  with_server(() => {
+    (ann, bob) = (member("ann", "customer"), member("bob", "customer"))
+    _ = add_two_tiles(member("station", "station"))
+    (anns, bobs) = (created_id(send_order(ann)), send_order(bob))
+    delete_manifest(ann, anns)
+    expect Set.of([anns, created_id(bobs), created_id(send_order(ann))]).size == 3
+    expect_match(send_order(bob), bobs)
+    expect log_in("boss").put("/members/bob/role", `{"role":null}`).status() == 204
+    expect send_order(bob).status() == 403
+  })
+}
+
+test "a new key is matched, and a repeat gets its first status" with scenarios {
+  with_server(() => {
+    ann = member("ann", "customer")
+    _ = add_two_tiles(member("station", "station"))
+    (a, b) = (ann.with_header("idempotency-key", "a"), ann.with_header("idempotency-key", "b"))
+    first = send_order(a)
+    expect_match(send_order(b), first)
+    expect created_id(send_order(a)) == created_id(first)
+    expect_match(send_order(b), first)
+
+    power_loss()
+    start([])
+    delete_manifest(ann, created_id(first))
+    expect send_order(a).status() == 404 and send_order(b).status() == 404
+    expect send_order(ann).status() == 201
+    expect send_order(a).status() == 404 and send_order(b).status() == 404
+  })
+}
+
+test "a match gets 200 when the quota is full" with scenarios {
+  set_time_limit(5m)
+  with_server(() => {
+    ann = member("ann", "customer")
+    _ = add_two_tiles(member("station", "station"))
+    largest = the_order.replace(the_outline, "[[0,0],[100,0],[100,100],[0,100]]")
+    ids = List.filled_by(99, i => created_id(send_order(ann, with_cloud(largest, "{i + 1}"))))
+    expect send_order(ann, with_cloud(largest, "100")).status() == 409
+    expect_match(send_order(ann, with_cloud(largest, "7")), ann.get("/manifests/{ids[6]}"))
+    expect manifest_count(ann) == 99
+  })
+}
+
+test "an order gets a new manifest just when the archive changes its answer" with scenarios {
+  with_server(() => {
+    (station, quinn) = (member("station", "station"), member("quinn", "quality"))
+    ann = member("ann", "customer")
+    ids = add_two_tiles(station)
+    first = send_order(ann)
+    _ = add_2026_tile(station, 0, "11-01")
+    _ = add_2026_tile(station, 0, "11-05", "50")
+    expect_match(send_order(ann), first)
+
+    _ = add_2026_tile(station, 2, "11-04", "50")
+    new_reason = send_order(ann)
+    expect new_reason.status() == 201 and reasons(new_reason) == "2 too_cloudy"
+    keyed = ann.with_header("idempotency-key", "k")
+    closer = add_2026_tile(station, 0, "11-04")
+    narrower = send_order(ann)
+    expect narrower.status() == 201 and tile_ids(narrower) == [closer, ids[1]]
+    expect_match(send_order(keyed), narrower)
+
+    // The answer goes back to an older manifest's. Only a repeat under a key gets the flagged one.
+    expect withdraw(quinn, closer).status() == 200
+    expect_match(send_order(ann), new_reason)
+    flagged = ann.get("/manifests/{narrower.text_at("id")}")
+    expect flagged.int_at("withdrawn_count") == 1
+    expect_match(send_order(keyed), flagged)
+
+    expect withdraw(quinn, ids[1]).status() == 200
+    without = send_order(ann)
+    expect without.status() == 201 and tile_ids(without) == [ids[0]]
+    expect manifest_count(ann) == 4
+  })
+}
+
+test "twenty copies of an order at once make one manifest" with scenarios {
+  with_server(() => {
+    ann = member("ann", "customer")
+    _ = add_two_tiles(member("station", "station"))
+    replies = tasks.map_index(20, 20, _ => send_order(ann))
+    expect replies.count(it => it.status() == 201) == 1
+    expect replies.count(it => it.status() == 200) == 19
+    expect replies.all(it => it.body == replies[0].body) and manifest_count(ann) == 1
   })
 }
 
@@ -849,6 +1021,37 @@ test "when two stations send the same tile at once, one copy is kept" with scena
     expect replies.map(it => it.status()).sorted() == [200, 201]
     expect stations[0].get("/tiles?x=0&y=0").int_at("tiles.size") == 1
     expect stations[0].get(replies[1].text_at("url")).body == "picture"
+  })
+}
+
+test "however two copies of an order race, one manifest is kept" with scenarios {
+  with_server(() => {
+    ann = member("ann", "customer")
+    clients = [ann, ann.with_header("idempotency-key", "k")]
+    replies = simulate(only: [], () => tasks.map_index(2, i => send_order(clients[i])))
+    expect replies.map(it => it.status()).sorted() == [200, 201]
+    expect replies[0].body == replies[1].body and manifest_count(ann) == 1
+  })
+}
+
+test "an order that races the deletion of its match gets that manifest or a new one"
+    with scenarios {
+  with_server(() => {
+    ann = member("ann", "customer")
+    first = send_order(ann)
+    path = "/manifests/{created_id(first)}"
+    replies = simulate(only: [], () => {
+      tasks.map_index(2, i => {
+        if i == 0 { send_order(ann.with_header("idempotency-key", "k")) } else { ann.delete(path) }
+      })
+    })
+
+    expect replies[1].status() == 204
+    if manifest_count(ann) == 0 {
+      expect_match(replies[0], first)
+    } else {
+      expect ann.get("/manifests/{created_id(replies[0])}").body == replies[0].body
+    }
   })
 }
 
@@ -957,6 +1160,8 @@ type Step =
   | upload(Column, Day, Hour, Cloud, Image)
   | withdraw(which: u8, label_only: Bool)
   | order(Column, Column, Day, Day, max_days: Day?)
+  | order_all  // It's always the same order, so it often matches.
+  | delete(which: u8)
   | lose_power
 
 type Steps = List<Step> where it.size <= 30
@@ -1104,6 +1309,21 @@ fn order_as_modeled(
   made
 }
 
+// An order gets a manifest that the customer still has, if that has the same terms and answer.
+fn keep_as_modeled(edit manifests: List<Reply>, made: Reply) {
+  fields = ["outline", "from", "to", "max_cloud", "max_days", "unavailable"]
+  same = manifests.last_where(it => {
+    tile_ids(it) == tile_ids(made) and fields.all(field => it.json_at(field) == made.json_at(field))
+  })
+
+  if same is some(known) {
+    expect_match(made, known)
+  } else {
+    expect made.status() == 201
+    manifests.push(made)
+  }
+}
+
 test "the server agrees with a plain list of tiles" (steps: Steps) with scenarios {
   set_time_limit(5m)
   with_server(() => {
@@ -1120,9 +1340,15 @@ test "the server agrees with a plain list of tiles" (steps: Steps) with scenario
         :withdraw(which, label_only) => if not tiles.is_empty() {
           withdraw_as_modeled(quinn, edit tiles, which % tiles.size, "reason {number}", label_only)
         }
-        :order(a, b, c, d, max_days) => manifests.push(
-          order_as_modeled(ann, tiles, min(a, b), max(a, b), min(c, d), max(c, d), max_days)
-        )
+        :order(a, b, c, d, max_days) => {
+          made = order_as_modeled(ann, tiles, min(a, b), max(a, b), min(c, d), max(c, d), max_days)
+          keep_as_modeled(edit manifests, made)
+        }
+        :order_all =>
+          keep_as_modeled(edit manifests, order_as_modeled(ann, tiles, -1, 1, 1, 4, none))
+        :delete(which) => if not manifests.is_empty() {
+          delete_manifest(ann, manifests.remove(which % manifests.size).text_at("id"))
+        }
         :lose_power => {
           power_loss()
           start([])

@@ -6,7 +6,7 @@ import server/http { Request, Response, SignedIn }
 import server/private_rows { Private }
 import server/saved_state { Tx }
 import server/verbs { Verbs }
-import ./access
+import ./access { Viewer }
 import ./assembly { Preview }
 import ./coverage { MaxDays }
 import ./labels { CloudCover }
@@ -161,45 +161,74 @@ fn create(caller: SignedIn<Text>, request: Request, order: Order) -> Response {
   terms = checked_terms(order.from, order.to, order.max_cloud)
 
   // The long work is done in a read, so that uploads don't wait for it.
-  draft = database.read(request, state => {
-    _ = access.viewer_for(state, caller, :order)
-    assembly.assemble(state, order.outline, terms, order.max_days)
+  (draft, earlier) = database.read(request, state => {
+    viewer = access.viewer_for(state, caller, :order)
+    made = assembly.assemble(state, order.outline, terms, order.max_days)
+    shown = find_copy(state, viewer, made).map(id => view_own(state, caller, id))
+    (made, shown)
   }) catch error.Error(refusal) {
     if refusal.code != "too_many_tiles" { fail refusal }
 
     // The extra tiles may have come after this order was first answered. The write gives a repeat
     // its receipt, and refuses any other.
-    return redeem(caller, request, database.write(request, caller, (_, _) => fail refusal))
+    return redeem(caller, request, database.write(request, caller, (_, _) => fail refusal), none)
   }
 
-  // A repeat under an idempotency key gets this response again, so it holds only the id. The reply
-  // is made from the current flags.
-  receipt =
-    database.write(request, caller, (state, tx) => http.text(201, save(edit state, edit tx, draft)))
-  redeem(caller, request, receipt)
+  // A repeat under an idempotency key gets this response again, so it holds only the status and the
+  // id. The reply is made from the current flags.
+  receipt = database.write(request, caller, (state, tx) => {
+    Placed { status, id } = save(edit state, edit tx, draft)
+    http.text(status, id)
+  })
+
+  redeem(caller, request, receipt, earlier)
 }
 
-fn redeem(caller: SignedIn<Text>, request: Request, receipt: Response) -> Response {
+// `earlier` is the manifest that the order matched before its write. If it still did in the write,
+// that's the reply, so that deleting it just then can't turn the order into a 404.
+fn redeem(
+  caller: SignedIn<Text>,
+  request: Request,
+  receipt: Response,
+  earlier: ManifestView?,
+) -> Response {
   id = receipt.bytes()?.utf8() else panic("the receipt is an id")
-  http.json_of(201, show(caller, request, id))
+  if earlier is some(shown) and shown.id == id { return http.json_of(receipt.status, shown) }
+  http.json_of(receipt.status, show(caller, request, id))
 }
 
-// Returns the new manifest's id.
-fn save(edit state: State, edit tx: Tx, draft: Manifest) -> Text {
-  claim if succeeds {
-    state.manifests.row((tx.user_id, result)) == Private(tx.user_id, Saved {
+// Returns the id of the customer's newest manifest that has this order and this answer. The order
+// alone won't do, since an answer from before the archive changed may no longer keep its promises.
+fn find_copy(state: State, viewer: Viewer, manifest: Manifest) -> Text? {
+  alike = state.manifests.all_with_key(it => it.digest, manifest.digest())
+  for row in alike.under(viewer.customer()).reversed() {
+    if access.read_manifest(viewer, row.value())?.manifest == manifest { return row.key().1 }
+  }
+
+  none
+}
+
+data Placed { status: u16, id: Text }
+
+// Saves the manifest, unless the customer already has it.
+fn save(edit state: State, edit tx: Tx, draft: Manifest) -> Placed {
+  claim if succeeds and result.status == 201 {
+    state.manifests.row((tx.user_id, result.id)) == Private(tx.user_id, Saved {
       created_at: tx.now,
       manifest: assembly.without_withdrawn(old state, draft),
     })
   }
 
   viewer = access.writer_for(state, tx, :order)
-  (id, manifest) = (tx.new_id(), assembly.without_withdrawn(state, draft))
+  manifest = assembly.without_withdrawn(state, draft)
+  if find_copy(state, viewer, manifest) is some(known) { return Placed { status: 200, id: known } }
+
+  id = tx.new_id()
   state.manifests.insert(
     viewer.key(id),
     Private(tx.user_id, Saved { created_at: tx.now, manifest }),
   )
-  id
+  Placed { status: 201, id }
 }
 
 // An order without its `max_days`, which is refused here like any unknown field.

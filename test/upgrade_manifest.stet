@@ -19,8 +19,9 @@ fn unavailable(why: Str) -> Text {
 fn main() {
   restore(old_data)
 
-  // The second start reads what the upgrade left, with a new manifest beside the old one.
-  for _ in 0..2 {
+  // The second start reads what the upgrade left, with a new manifest beside the old one. Only the
+  // new one can be matched, since the old one has no reasons.
+  for status in [201, 200] {
     server = start()
     customer = signed_in("/login", "customer")
     kept = json.parse(customer.get("/manifests/{id}").body)
@@ -34,7 +35,9 @@ fn main() {
     check(kept.at("max_days").json() == "null", "it has a limit")
     check(kept.at("unavailable").json() == unavailable("null"), "the old squares are wrong")
 
-    made = json.parse(customer.post("/manifests", :json(order)).body)
+    reply = customer.post("/manifests", :json(order))
+    check(reply.status == status, "the order got the wrong status")
+    made = json.parse(reply.body)
     check(made.at("tiles").json() == kept.at("tiles").json(), "a new order has other tiles")
     check(made.at("unavailable").json() == unavailable(`"no_tile"`), "the new squares are wrong")
     check(exec.stop(server, :term, 10s) is :exited(0), "the server didn't stop cleanly")
