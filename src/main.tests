@@ -1040,14 +1040,23 @@ test "an order that races the deletion of its match gets that manifest or a new 
     ann = member("ann", "customer")
     first = send_order(ann)
     path = "/manifests/{created_id(first)}"
+    (client, delay) = (each(ann, ann.with_header("idempotency-key", "k")), each(10ms, 30ms))
+
+    // Another write holds up the disk, so that the order and the deletion are saved together.
+    scenarios.set_disk_fault(:slow(100ms))
     replies = simulate(only: [], () => {
-      tasks.map_index(2, i => {
-        if i == 0 { send_order(ann.with_header("idempotency-key", "k")) } else { ann.delete(path) }
+      tasks.map_index(3, i => {
+        wait([delay, 20ms, 0ms][i])
+        match i {
+          0 => send_order(client)
+          1 => ann.delete(path)
+          else => order(ann)
+        }
       })
     })
 
     expect replies[1].status() == 204
-    if manifest_count(ann) == 0 {
+    if manifest_count(ann) == 1 {
       expect_match(replies[0], first)
     } else {
       expect ann.get("/manifests/{created_id(replies[0])}").body == replies[0].body
