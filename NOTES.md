@@ -38,11 +38,15 @@
   reply, and doesn't change the window or a `why`.
 - Matching orders that arrive together may make more than one manifest if an upload or a withdrawal
   changes their answer meanwhile.
+- An order may get 404 if its manifest is both made and deleted while it waits for its reply.
+- A matching order is assembled like any other, so it takes as long, and gets 422 if its squares now
+  have too many tiles.
 - A preview gets 400 even for a `max_days` of null, since the field is there.
 - A `max_days` may be written as 3.0, but not with an exponent or in quotes.
 - A list of manifests doesn't show `max_days`, just as it doesn't show an order's other terms.
 - When the archive has filled the server's memory, uploads and orders get 507. A small reserve keeps
-  withdrawals, changes of role and deletions working.
+  withdrawals, changes of role and deletions working. A matching order with no `idempotency-key` stores
+  nothing, so it gets its 200 then, as a tile that's sent again does, if there's room to assemble it.
 - A member who is no longer a customer can't reach their manifests until they're one again.
   Deleting an account deletes its manifests.
 - An order that's repeated under an idempotency key gets 404 if its manifest has been deleted.

@@ -53,9 +53,10 @@ fn main() {
     last_ids = tasks.map_index(10_000, 64, i => upload(station, i % 100, i / 100, "{pass}").id)
   }
 
-  for _ in 0..3 {
+  // The last of these matches the first.
+  for max_cloud in [1, 2, 1] {
     began = Clock.monotonic()
-    check(order(customer, field).tiles.map(it => it.id) == last_ids, "a tile is wrong")
+    check(order(customer, field, max_cloud).tiles.map(it => it.id) == last_ids, "a tile is wrong")
     Console.print("The largest order took {Clock.monotonic() - began}.")
   }
 
@@ -63,6 +64,8 @@ fn main() {
   try_uploads_during_preview(station, customer)
 
   first = order_with_key(customer, "first")
+  matched = order_with_key(customer, "match")
+  check(matched.status == 200 and matched.body == first.body, "a repeated order wasn't matched")
   _ = upload(station, 0, 0, "one too many")
   refused = order_with_key(customer, "second")
   check(refused.status == 422 and refused.body.contains("too_many_tiles"), "it wasn't refused")

@@ -1,5 +1,5 @@
-// Uploads tiles until the built server's memory is full. Previews, and whatever takes access away,
-// have to go on working then.
+// Uploads tiles until the built server's memory is full. Previews, matching orders and whatever
+// takes access away have to go on working then.
 import exec
 import json
 import tasks
@@ -32,7 +32,8 @@ fn main() {
   (station, quality) = (member(boss, "station"), member(boss, "quality"))
   customer = member(boss, "customer")
   ids = List.filled_by(200, x => upload(station, x, 0, "picture {x}").id)
-  made = order(customer, [(0.0, 0.0), (200.0, 0.0), (200.0, 1.0), (0.0, 1.0)])
+  row = [(0.0, 0.0), (200.0, 0.0), (200.0, 1.0), (0.0, 1.0)]
+  made = order(customer, row)
 
   twins =
     tasks.map_index(20_000, 8, i => upload_at(station, -1, 0, Moment.from_seconds(i), "blank").id)
@@ -40,6 +41,7 @@ fn main() {
   // The last row takes the room that the uploads themselves were using.
   _ = tasks.map_index(32, i => fill_row(station, 1 + i))
   fill_row(station, -1)
+  check(order(customer, row).id == made.id, "a repeated order wasn't matched")
 
   // The rows that filled the memory lie under this field, and are all of one date.
   choices = preview(customer, [(0.0, 0.0), (300.0, 0.0), (300.0, 33.0), (0.0, 33.0)]).choices

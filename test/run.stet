@@ -68,6 +68,7 @@ fn main() {
   ids = tasks.map_index(10_000, 32, i => upload(station, i % 100, i / 100, "picture {i}").id)
   made = order(customer, largest_field)
   check(made.tiles.map(it => it.id) == ids and made.unavailable.is_empty(), "a tile is wrong")
+  check(order(customer, largest_field) == made, "a repeated order wasn't matched")
   try_largest_trade(customer)
   _ = quality.post_json<Tile>("/tiles/{ids[4321]}/withdrawal", `{"reason":"striped"}`)
 

@@ -1,0 +1,2 @@
+
+1508365391 9283 16 2 4532
