@@ -69,18 +69,21 @@ pub data Manifest {
   unavailable: List<Unavailable>,
 }
 
-// A hash of the order and its tiles. Different manifests may have the same one, though they hardly
-// ever do.
-pub fn Manifest.digest(self) -> u64 {
-  Terms { from, to, max_cloud } = @terms
-  var hash = fnv.hash_64("{from} {to} {max_cloud} {@max_days else 0}")
-  for (x, y) in @outline {
-    hash = fnv.hash_64(u64.wrap(x.units).le_bytes(), hash)
-    hash = fnv.hash_64(u64.wrap(y.units).le_bytes(), hash)
-  }
+// A hash of the customer, the order and its tiles. Different manifests may have the same one,
+// though they seldom do.
+pub fn Manifest.digest(self, customer: Str) -> u64 {
+  claim never panics
+  claim terminates
 
+  var hash = hash_pair(fnv.hash_64(customer), @terms.from.day_number(), @terms.to.day_number())
+  hash = hash_pair(hash, @terms.max_cloud.units, @max_days else 0)
+  for (x, y) in @outline { hash = hash_pair(hash, x.units, y.units) }
   for id in @tiles { hash = fnv.hash_64(id, hash) }
   hash
+}
+
+fn hash_pair(earlier: u64, a: Int, b: Int) -> u64 {
+  fnv.hash_64(u64.wrap(b).le_bytes(), fnv.hash_64(u64.wrap(a).le_bytes(), earlier))
 }
 
 pub data Saved { created_at: Moment, manifest: Manifest }
@@ -93,9 +96,11 @@ pub data ManifestIndexes { size: store.Index<Text>, digest: store.Index<u64> }
 
 pub ManifestIndexes is store.Indexes<(Text, Text), Private<Saved>> {
   fn add_keys(edit self, key: (Text, Text), stored: Private<Saved>) {
+    claim @digest.has(stored.read_for_index(@size).manifest.digest(key.0))
+
     manifest = stored.read_for_index(@size).manifest
     @size.add_amount(key.0, manifest.tiles.size + manifest.unavailable.size + manifest.outline.size)
-    @digest.add(manifest.digest())
+    @digest.add(manifest.digest(key.0))
   }
 }
 

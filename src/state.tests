@@ -154,6 +154,7 @@ test "a digest finds a manifest among those that differ from it in one way" {
   }
 
   for i, wanted in all {
-    expect state.manifests.all_with_key(it => it.digest, wanted.digest()).keys() == [("ann", "{i}")]
+    expect state.manifests.all_with_key(it => it.digest, wanted.digest("ann")).keys()
+      == [("ann", "{i}")]
   }
 }
