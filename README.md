@@ -59,6 +59,12 @@ The preview shows two choices, and the order takes the first by sending its `day
  "unavailable":[{"x":2,"y":5,"why":"outside_window"}],"withdrawn_count":0}
 ```
 
+**When you upgrade a server from before repeated orders were matched,** each saved manifest takes
+about 120 more bytes of memory, for an index that keeps orders quick, and tiles take no more. First
+raise `STET_MEMORY` by 2 MB for each 10,000 manifests, unless there's that much to spare. That's up to
+three quarters more if one-square manifests are all that it holds. Otherwise withdrawals may get 507,
+or the server may not start, until you do.
+
 **When you upgrade a server from before `max_days`,** each unavailable square in a saved manifest
 takes about 4 more bytes of memory, and tiles take no more. That's about a fifth more if such squares
 are all that it holds. If its memory is full or nearly so, first raise `STET_MEMORY` by a quarter, or
@@ -79,7 +85,7 @@ tenth. Otherwise the index may use up the reserve, and withdrawals get 507 until
 | `GET /tiles?x&y` | a station, quality staff | Lists a square's tiles, newest first |
 | `GET /tiles/:id`, `GET /tiles/:id/image` | any role | Shows a tile, or downloads it. A withdrawn tile's image gets 410, except for quality staff |
 | `POST /tiles/:id/withdrawal` | quality staff | Withdraws a tile and its twins for good, with a `reason` that customers see. With `"label_only": true`, just that tile |
-| `POST /manifests` | a customer | Makes a manifest from `outline`, `from`, `to`, `max_cloud` and an optional `max_days` |
+| `POST /manifests` | a customer | Makes a manifest from `outline`, `from`, `to`, `max_cloud` and an optional `max_days`, with 201. The same order again gets 200 and that manifest, if its answer is the same |
 | `POST /previews` | a customer | Takes an order without `max_days`, and lists the windows that it could get. It saves nothing |
 | `GET /manifests` | a customer | Lists theirs, newest first, each with its `withdrawn_count` |
 | `GET /manifests/:id`, `DELETE /manifests/:id` | its customer | Shows it with the current flags, or deletes it |
@@ -87,7 +93,7 @@ tenth. Otherwise the index may use up the reserve, and withdrawals get 507 until
 
 A list takes `limit` (up to 200) and `cursor`, which is the last page's `next`. An error is
 `{"error":"code","message":"…"}`. An order that's repeated with the same `idempotency-key` header
-gets the same manifest.
+gets the manifest and the status of its first reply.
 
 - **The grid.** Square x,y reaches from (x, y) to (x + 1, y + 1), and the grid reaches 1,000,000 each
   way. An outline is one ring of `[x, y]` corners with up to 6 decimal places, which mustn't cross
@@ -104,6 +110,17 @@ gets the same manifest.
   the window (`outside_window`), or else one isn't withdrawn (`too_cloudy`), or all are withdrawn
   (`withdrawn`), or there are none (`no_tile`). A `why` is saved with its manifest, and never changes.
   Manifests from before `max_days` show null for it and for each `why`.
+- **A repeated order** gets 200 and a manifest that the customer already has, as `GET /manifests/:id`
+  shows it. No manifest is added, so that works when the quota is full. It needs both of these:
+  - *The order is the same,* in its `outline`, `from`, `to`, `max_cloud` and `max_days`. Numbers are
+    compared by value, and a `max_days` of null is the same as none. The outline has the same corners
+    in the same order, counting any that repeat.
+  - *Its answer is the same:* a new manifest would have just the same tiles and each `why`. If an
+    upload or a withdrawal has changed those, the order gets 201 and a new manifest. So ordering again
+    still replaces a withdrawn tile, or picks up a better one.
+
+  If several manifests match, the order gets the newest. One with a `why` of null never matches. An
+  order under a new `idempotency-key` is matched like any other.
 - **A preview** has the field's number of `squares`, and its `choices`: each window that the order
   would get with some limit or with none, narrowest first. To order one, send its `days` as
   `max_days`, or no limit if that's over 60. A preview is refused as its order would be, but works
@@ -166,8 +183,12 @@ uploads don't wait for it is tested by the slow script below.
 **Proved of saving and showing:**
 - The manifest that an order saves was assembled from the outline, terms and limit that were sent.
   It's assembled again only if one of its tiles was withdrawn meanwhile, and then keeps its limit and
-  all of the promises above. That the reply is this manifest is only tested, as are repeats under an
-  idempotency key.
+  all of the promises above.
+- An order is matched just if its customer already has that very manifest, with the same outline,
+  terms, limit and answer. It then changes none of the tables, so it adds no manifest and takes no
+  quota. Of several such manifests it gets the one with the greatest id.
+- That the reply has this manifest and its 200 or 201 is only tested. So is that the greatest id is the
+  newest, and so are repeats under an idempotency key.
 - A manifest is shown as it was saved, with each tile's own label. Just the withdrawn tiles are
   flagged, and `withdrawn_count` is their number, in a list too. Which manifests are on a list's
   page is only tested.
@@ -194,13 +215,13 @@ uploads don't wait for it is tested by the slow script below.
 **Only tested:** how requests and replies are read and written, the roles that the other routes ask
 for, the limits on an upload, what goes when an account is deleted, races, and that crashes and disk
 faults lose nothing that was acknowledged. The whole server is also compared with a plain list of
-tiles, over generated uploads, withdrawals, orders, previews and power losses.
+tiles, over generated uploads, withdrawals, orders, deletions, previews and power losses.
 
 test/run.stet runs the largest image, field and outline through the built server, and
 test/full_archive.stet fills its memory. test/crowded_square.stet times 40,000 uploads to one square,
-and test/upgrade.stet and test/upgrade_manifest.stet start on older servers' data. The gate leaves
-out the orders and previews with 1,000,000 tiles, and a repeat once there are more, which take about
-five minutes and 5 GB of disk:
+and the three test/upgrade scripts start on older servers' data. The gate leaves out the orders and
+previews with 1,000,000 tiles, and a repeat once there are more, which take about five minutes and
+5 GB of disk:
 ```sh
 stet build
 PROGRAM=$PWD/tmp/main DATA=$(mktemp -d) PORT=8099 URL=http://127.0.0.1:8099 \
