@@ -146,76 +146,81 @@ gets the manifest and the status of its first reply.
   but each million tiles take about 650 MB of memory.
 
 ## What's proved, and what's tested
-The proofs trust the library's store, its indexes and its sign-in.
+The proofs trust the library's store, its indexes and its sign-in. They say what's true of a request
+that succeeds, and not that it will succeed: it may still be refused, or run out of memory or time.
+REVIEWS.md has the known cases where that goes wrong.
 
-**Proved of every order that gets an answer,** against the whole archive as it was when the order was
-assembled (src/promises.stet):
+**Proved of every order,** against the whole archive as it was when the order was assembled
+(src/promises.stet):
 - Each square that the outline overlaps is listed once, with a tile of that square or as unavailable,
   and no other square is. Here "overlaps" means that an edge passes through the square's inside, or
   that the outline goes around its center (src/overlap.stet). That this is the same as sharing some
-  area is only tested, against two models that clip the outline. One is exact, and meets slivers of a
-  millionth and the grid's edges.
-- No tile is withdrawn, too cloudy or outside the order's dates, and a square is unavailable only if
-  the archive has no such tile for it or, with a `max_days`, none in the window.
+  area is only tested, down to slivers of a millionth and out to the grid's edges.
+- No tile is withdrawn, too cloudy or outside the order's dates. A square is unavailable only if it
+  has no acceptable tile or, with a `max_days`, none in the window.
 - The window has no more dates than `max_days`, and no window within that limit covers more squares.
   Of those that cover as many, none has fewer dates, or as few and is newer.
 - Each `why` is the first reason that fits that square's tiles in the order's dates.
 - The window runs from the earliest tile's date to the latest's. No narrower window of dates serves
   the same squares, and none as narrow is newer. The same holds for the span of time within those
   dates.
-- Within that span each square gets its newest tile, and then the one with the greatest id. That the
-  last upload has the greatest id is only tested, through restarts and a clock that steps back.
+- Within that span each square gets its newest tile, and a tie goes to the last upload. The proof
+  takes the greatest id to be the last. That ids rise is only tested.
 
-These proofs don't say which orders are refused. That's only tested: bad outlines against the exact
-model, the limits on corners, squares and tiles at their edges, and that an order within them fits
-in a request's memory.
-
-**Proved of every preview that gets an answer** (src/assembly.stet):
-- Only a customer gets one, and it's of the outline and terms that were sent.
-- It counts the field's squares, and lists the window for each limit and for none, once and narrowest
-  first, and no other.
-- If the archive is the same, an order for a choice that gets an answer has just that window and
-  that number of tiles.
-
-Its refusals are only tested, and so is that it works when the quota or the memory is full. That
-uploads don't wait for it is tested by the slow script below.
+**Proved of every preview** (src/assembly.stet):
+- Only a customer gets one, and it's for the outline, dates and cloud limit that were sent.
+- It counts the field's squares. Its choices are just the windows that the order would get with some
+  `max_days` or with none, each once and narrowest first.
+- If the archive hasn't changed, ordering a choice gives just that window and that number of tiles.
 
 **Proved of saving and showing:**
-- The manifest that an order saves was assembled from the outline, terms and limit that were sent.
-  It's assembled again only if one of its tiles was withdrawn meanwhile, and then keeps its limit and
-  all of the promises above.
-- An order is matched just if its customer already has that very manifest, with the same outline,
-  terms, limit and answer. It then changes none of the tables, so it adds no manifest and takes no
-  quota. Of several such manifests it gets the one with the greatest id.
-- That the reply has this manifest and its 200 or 201 is only tested. So is that the greatest id is the
-  newest, and so are repeats under an idempotency key.
-- A manifest is shown as it was saved, with each tile's own label. Just the withdrawn tiles are
-  flagged, and `withdrawn_count` is their number, in a list too. Which manifests are on a list's
-  page is only tested.
-- A saved manifest is shown or listed only to its customer, and only while they are one.
-- Someone else's manifest makes no difference to what `GET /manifests/:id` shows or how it refuses,
-  timing aside. For the other routes that's only tested, by comparing replies with and without one.
+- The manifest that an order saves is for the outline, dates and limits that were sent. If one of its
+  tiles was withdrawn meanwhile, it's assembled again, and keeps all of the promises above.
+- An order is matched if, and only if, its customer already has a manifest with the same outline,
+  dates, limits and answer. A match adds no manifest and takes no quota. Of several, it gets the
+  newest, again going by id.
+- Those two are proved of the step that saves or matches. That the reply then has that manifest, and
+  its 200 or 201, is only tested. So are repeats under an idempotency key.
+- `GET /manifests/:id` shows a manifest as it was saved, with each tile's own label. Just the withdrawn
+  tiles are flagged, and `withdrawn_count` is their number.
+- A manifest's counts in a list are right too. That a page has the right manifests, under the right
+  ids, is only tested.
+- A saved manifest is shown or listed only to its customer, and only while they have that role.
+- `GET /manifests/:id` gives away nothing about someone else's manifest, timing aside. For the other
+  routes that's only tested.
 - A download is the image of the tile that was asked for. Any member with a role is allowed it, but
   only quality staff if it's withdrawn. Sending its bytes is only tested.
 
-**Proved of a withdrawal and an upload,** where "the same bytes" means the same SHA-256:
+**Proved of the steps that save a withdrawal and an upload,** where "the same bytes" means the same
+SHA-256:
 - A withdrawal gives its time and reason to the named tile and, unless it's label only, to all of its
   twins. It takes no other tile, and one that was already withdrawn keeps its first time and reason.
-- Only an ordinary withdrawal bars a picture, and only in its own square. An upload is refused for
-  that just if no stored tile has its label and bytes. The 409 itself is only tested.
+- An ordinary withdrawal *bars* its picture in that square, and a label-only one bars nothing.
+- A barred picture is refused under a new label, but not under one that it's already stored with.
+
+That the routes hand these steps what was sent is only tested. So is that an upload is stored with its
+own square, time, cloud cover and bytes.
 
 **Proved of every route,** and also checked at each change:
 - Only an admin gives a role, only a station adds a tile, and only quality staff withdraw one.
-- A new manifest has no withdrawn tile, even if the order raced a withdrawal.
+- A manifest has no withdrawn tile at the moment that it's saved, even if the order raced a withdrawal.
+  A tile that's withdrawn just after may already be flagged in the order's reply.
 - Once a picture is barred it stays so, and gets no new tile, even if the upload raced the withdrawal.
 - A tile, a withdrawal or a manifest never changes, and only its customer can delete a manifest.
 
 **Checked at each change,** but not proved: the quota.
 
-**Only tested:** how requests and replies are read and written, the roles that the other routes ask
-for, the limits on an upload, what goes when an account is deleted, races, and that crashes and disk
-faults lose nothing that was acknowledged. The whole server is also compared with a plain list of
-tiles, over generated uploads, withdrawals, orders, deletions, previews and power losses.
+**Only tested:**
+- Which orders and previews are refused, for a bad outline or for too many corners, squares or tiles,
+  and that the largest fit in memory while the archive isn't full.
+- What still works when the quota or the memory is full, such as a preview, a match or a withdrawal.
+- How requests and replies are read and written, the roles that the other routes ask for, the limits
+  on an upload, and what goes when an account is deleted.
+- Races, that uploads don't wait for a preview, and that crashes and disk faults lose nothing that was
+  acknowledged.
+
+The whole server is also compared with a plain list of tiles, over generated uploads, withdrawals,
+orders, deletions, previews and power losses.
 
 test/run.stet runs the largest image, field and outline through the built server, and
 test/full_archive.stet fills its memory. test/crowded_square.stet times 40,000 uploads to one square,
