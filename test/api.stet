@@ -3,7 +3,7 @@ import exec
 import io
 import json { Json }
 import settings
-import time
+import time { Date }
 import web
 
 data Login is Json { name: Text, password: Text }
@@ -11,8 +11,15 @@ data Joined is Json { token: Text }
 pub data Withdrawn is Json { reason: Text }
 pub data Tile is Json { id: Text, x: Int, y: Int, sha256: Text, withdrawn: Withdrawn? }
 pub data Square is Json { x: Int, y: Int }
-pub data Manifest is Json { id: Text, tiles: List<Tile>, unavailable: List<Square> }
-pub data Choice is Json { days: Int, tile_count: Int }
+pub data Manifest is Json {
+  id: Text,
+  tiles: List<Tile>,
+  unavailable: List<Square>,
+  withdrawn_count: Int,
+}
+
+pub data Dates is Json { from: Date, to: Date }
+pub data Choice is Json { days: Int, window: Dates, tile_count: Int }
 pub data Preview is Json { squares: Int, choices: List<Choice> }
 
 const password = "a long password"

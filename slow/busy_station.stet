@@ -1,0 +1,25 @@
+// One station uploads over 100,000 tiles in a day, each under an idempotency key of its own.
+import tasks
+import web
+import /test/api { check, Tile }
+import /test/passes {
+  date_of, expecting, pass_size, send_tile, sign_up_people, start_archive, stop,
+}
+
+fn upload_with_key(station: web.Client, number: Int) -> Text {
+  date = date_of(number / pass_size)
+  reply = send_tile(station, number, number % pass_size, date, key: "key {number}")
+  expecting(201, reply).parse_json<Tile>().id
+}
+
+fn main() {
+  var server = start_archive("busy", "1G")
+  station = sign_up_people().station
+  ids = tasks.map_index(100_001, 32, number => upload_with_key(station, number))
+  check(upload_with_key(station, 0) == ids[0], "a repeat didn't get its first tile")
+
+  stop(server)
+  server = start_archive("busy", "1G")
+  check(not ids.has(upload_with_key(station, 100_001)), "a new key didn't get a new tile")
+  stop(server)
+}
