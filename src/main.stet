@@ -25,8 +25,9 @@ claim never uses private_rows.read_as except [
   state.State.rules,
 ]
 
-// The archive is the company's own, so only the disk limits what its stations may upload.
+// The archive is the company's own, so only memory and the disk limit what its stations may upload.
 const store_options = saved_state.Options {
+  max_idempotency_keys_per_caller: system.no_limit,
   files: attachments.Options {
     max_bytes_per_owner: system.no_limit,
     max_files_per_owner: system.no_limit,
