@@ -3,7 +3,7 @@ import tasks
 import web
 import /test/api { check, Tile }
 import /test/passes {
-  date_of, expecting, pass_size, send_tile, sign_up_people, start_archive, stop,
+  date_of, expecting, pass_size, send_tile, sign_up_people, start_with_memory, stop,
 }
 
 fn upload_with_key(station: web.Client, number: Int) -> Text {
@@ -13,13 +13,13 @@ fn upload_with_key(station: web.Client, number: Int) -> Text {
 }
 
 fn main() {
-  var server = start_archive("busy", "1G")
+  var server = start_with_memory("1G")
   station = sign_up_people().station
   ids = tasks.map_index(100_001, 32, number => upload_with_key(station, number))
   check(upload_with_key(station, 0) == ids[0], "a repeat didn't get its first tile")
 
   stop(server)
-  server = start_archive("busy", "1G")
+  server = start_with_memory("1G")
   check(not ids.has(upload_with_key(station, 100_001)), "a new key didn't get a new tile")
   stop(server)
 }

@@ -59,11 +59,11 @@ pub fn signed_in(path: Url, name: Str) -> web.Client {
   api
 }
 
-// The member's name is also their role.
-pub fn member(boss: web.Client, role: Str) -> web.Client {
-  api = signed_in("/join", role)
+// Unless they're given a name, it's the same as their role.
+pub fn member(boss: web.Client, role: Str, name: Str? = none) -> web.Client {
+  api = signed_in("/join", name else role)
   body = json.object().put("role", role).finish()
-  _ = boss.request("/members/{role}/role", web.Request { method: "PUT", body: :json(body) })
+  _ = boss.request("/members/{name else role}/role", web.Request { method: "PUT", body: :json(body) })
   api
 }
 

@@ -1,7 +1,6 @@
 // Fills the built server's archive with passes over the largest field, and orders that field.
 import exec
 import json { Json }
-import settings
 import tasks
 import time { Date }
 import web
@@ -14,12 +13,8 @@ data Page is Json { manifests: List<Summary> }
 
 pub data People { station: web.Client, quality: web.Client, ann: web.Client, bob: web.Client }
 
-// Each name is an archive of its own, which is empty the first time.
-pub fn start_archive(name: Literal, memory: Setting) -> exec.Child {
-  start([
-    exec.EnvVar { name: "DATA", value: "{settings.text("DATA") else "."}/{name}" },
-    exec.EnvVar { name: "STET_MEMORY", value: memory },
-  ])
+pub fn start_with_memory(limit: Setting) -> exec.Child {
+  start([exec.EnvVar { name: "STET_MEMORY", value: limit }])
 }
 
 pub fn stop(take server: exec.Child) {
@@ -28,14 +23,11 @@ pub fn stop(take server: exec.Child) {
 
 pub fn sign_up_people() -> People {
   boss = signed_in("/login", "boss")
-  bob = signed_in("/join", "bob")
-  role = web.Request { method: "PUT", body: :json(`{"role":"customer"}`) }
-  _ = boss.request("/members/bob/role", role)
   People {
     station: member(boss, "station"),
     quality: member(boss, "quality"),
-    ann: member(boss, "customer"),
-    bob,
+    ann: member(boss, "customer", name: "ann"),
+    bob: member(boss, "customer", name: "bob"),
   }
 }
 
