@@ -5,6 +5,7 @@ import server/account
 import server/http { Anyone, NoLimit, Request, Response, SignedIn, Staff }
 import server/members
 import server/verbs { Verbs }
+import ./room
 import ./state { database, Role, State }
 
 pub fn add_routes(edit router: http.Router<Text>) {
@@ -24,6 +25,7 @@ pub fn add_routes(edit router: http.Router<Text>) {
 
 // server/members limits the rate of these two itself.
 fn join(_: Anyone<NoLimit>, request: Request) -> Response {
+  room.check(room.measure().fits_key_or_member())
   members.sign_up_by_name(request, database)
 }
 

@@ -14,7 +14,7 @@ part assembly_lemmas
 
 // The most tiles that an order's squares may have in its dates, which keeps it within a request's
 // memory.
-const max_candidates = 1_000_000
+pub const max_candidates = 1_000_000
 
 spec fn is_in_dates(label: Label, terms: Terms) -> Bool {
   terms.from.start_of_day() <= label.taken_at < terms.to.start_of_day() + 24h

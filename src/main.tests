@@ -2,6 +2,7 @@
 // 2027-03-01.
 import codec
 import json
+import runtime
 import sha256
 import tasks
 import server/access_test { Customer }
@@ -893,6 +894,43 @@ test "a match gets 200 when the quota is full" with scenarios {
     expect send_order(ann, with_cloud(largest, "100")).status() == 409
     expect_match(send_order(ann, with_cloud(largest, "7")), ann.get("/manifests/{ids[6]}"))
     expect manifest_count(ann) == 99
+  })
+}
+
+// A shortage puts memory past even the room that's kept for withdrawals.
+test "with no room, what would add something gets 507 and saves nothing" with scenarios {
+  with_server(() => {
+    (station, quinn) = (member("station", "station"), member("quinn", "quality"))
+    ann = member("ann", "customer")
+    ids = add_two_tiles(station)
+    (old_key, new_key) = ("earlier", "later")
+    made = send_order(ann.with_header("idempotency-key", old_key))
+    bad = add_tile(station, 9, 9, "03T14:00")
+    expect withdraw(quinn, bad).status() == 200
+    picture = "picture of 9,9 at 03T14:00"
+
+    runtime.simulate_memory_shortage(true)
+    for refused in [
+      send_tile(station, 9, 9, "04T14:00", "0", "another picture"),
+      send_tile(station.with_header("idempotency-key", new_key), 9, 9, "03T14:00", "0", picture),
+      send_order(ann, with_cloud(the_order, "11")),
+      send_order(ann.with_header("idempotency-key", new_key)),
+      withdraw(quinn, ids[0]),
+      withdraw_label(quinn, ids[0]),
+      anonymous().post("/join", "name=bo&password=bo+password", :form),
+    ] {
+      expect refused.status() == 507
+      expect refused.body == `{"error":"memory","message":"there's no room to save it"}`
+    }
+
+    expect send_tile(station, 9, 9, "03T14:00", "0", picture).status() == 200
+    expect withdraw(quinn.with_header("idempotency-key", new_key), bad).status() == 200
+    expect_match(send_order(ann), made)
+    expect created_id(send_order(ann.with_header("idempotency-key", old_key))) == created_id(made)
+    expect manifest_count(ann) == 1 and station.get("/tiles?x=9&y=9").int_at("tiles.size") == 1
+
+    runtime.simulate_memory_shortage(false)
+    expect send_order(ann, with_cloud(the_order, "11")).status() == 201
   })
 }
 

@@ -12,6 +12,7 @@ import ./coverage { MaxDays }
 import ./labels { CloudCover }
 import ./outline { Corner }
 import ./picker { Terms }
+import ./room { Memory }
 import ./state { database, Dates, Manifest, Saved, State, Unavailable }
 import ./tiles { PageSize, TileView }
 
@@ -156,7 +157,7 @@ fn checked_terms(from: Date, to: Date, max_cloud: CloudCover) -> Terms {
 
 fn create(caller: SignedIn<Text>, request: Request, order: Order) -> Response {
   // What's saved was assembled from the outline and the terms that were sent.
-  claim before save(_, _, draft) { is_for(order, draft) and assembly.assemble returned draft }
+  claim before save(_, _, draft, _) { is_for(order, draft) and assembly.assemble returned draft }
 
   terms = checked_terms(order.from, order.to, order.max_cloud)
 
@@ -174,10 +175,14 @@ fn create(caller: SignedIn<Text>, request: Request, order: Order) -> Response {
     return redeem(caller, request, database.write(request, caller, (_, _) => fail refusal), none)
   }
 
+  memory = room.measure()
+  fits_key = memory.fits_key_of(request)
+
   // A repeat under an idempotency key gets this response again, so it holds only the status and the
   // id. The reply is made from the current flags.
   receipt = database.write(request, caller, (state, tx) => {
-    Placed { status, id } = save(edit state, edit tx, draft)
+    Placed { status, id } = save(edit state, edit tx, draft, memory)
+    room.check(fits_key)
     http.text(status, id)
   })
 
@@ -252,7 +257,7 @@ fn find_copy(state: State, viewer: Viewer, manifest: Manifest) -> Text? {
 data Placed { status: u16, id: Text }
 
 // Saves the manifest, unless the customer already has it.
-fn save(edit state: State, edit tx: Tx, draft: Manifest) -> Placed {
+fn save(edit state: State, edit tx: Tx, draft: Manifest, memory: Memory) -> Placed {
   // New or not, the manifest is the customer's own, and is just what the order would get now.
   claim if succeeds {
     holds(state, tx.user_id, result.id, assembly.without_withdrawn(old state, draft))
@@ -276,10 +281,15 @@ fn save(edit state: State, edit tx: Tx, draft: Manifest) -> Placed {
     })
   }
 
+  // A new one is saved only if there's room, and a refusal saves nothing.
+  claim if succeeds and result.status == 201 { memory.fits_tile_or_manifest(old state) }
+  claim if fails { identical(state, old state) }
+
   viewer = access.writer_for(state, tx, :order)
   manifest = assembly.without_withdrawn(state, draft)
   if find_copy(state, viewer, manifest) is some(known) { return Placed { status: 200, id: known } }
 
+  room.check(memory.fits_tile_or_manifest(state))
   id = tx.new_id()
   state.manifests.insert(
     viewer.key(id),

@@ -92,14 +92,21 @@ pub data Saved { created_at: Moment, manifest: Manifest }
 const max_manifests = 10_000
 const max_total_size = 1_000_000
 
-pub data ManifestIndexes { size: store.Index<Text>, digest: store.Index<u64> }
+// Every manifest has the key 0 in `total_size`.
+pub data ManifestIndexes {
+  size: store.Index<Text>,
+  total_size: store.Index<Int>,
+  digest: store.Index<u64>,
+}
 
 pub ManifestIndexes is store.Indexes<(Text, Text), Private<Saved>> {
   fn add_keys(edit self, key: (Text, Text), stored: Private<Saved>) {
     claim @digest.has(stored.read_for_index(@size).manifest.digest(key.0))
 
     manifest = stored.read_for_index(@size).manifest
-    @size.add_amount(key.0, manifest.tiles.size + manifest.unavailable.size + manifest.outline.size)
+    size = manifest.tiles.size + manifest.unavailable.size + manifest.outline.size
+    @size.add_amount(key.0, size)
+    @total_size.add_amount(0, size)
     @digest.add(manifest.digest(key.0))
   }
 }
@@ -162,6 +169,8 @@ pub fn State.withdrawn_count(self, manifest: Manifest) -> Size {
 
   manifest.tiles.count(id => @is_withdrawn(id))
 }
+
+pub fn State.total_manifest_size(self) -> Size { @manifests.sum_by(it => it.total_size, 0) }
 
 // Deletes what belongs to a member who has left. The library calls it as that member. A station's
 // tiles stay, since manifests use them.

@@ -8,6 +8,7 @@ import server/saved_state { Tx }
 import server/verbs { Verbs }
 import ./access
 import ./labels { CloudCover, GridIndex, Label, Square }
+import ./room { Memory }
 import ./state { database, Picture, Reason, State, Tile, Withdrawal }
 
 const max_image_bytes = 256 << 20
@@ -86,6 +87,8 @@ fn upload(caller: SignedIn<Text>, edit out: http.Stream, request: Request, sent:
     cloud: sent.cloud,
   }
 
+  memory = room.measure()
+  fits_key = memory.fits_key_of(request)
   attachments.receive(
     request,
     rules.caller(caller),
@@ -102,17 +105,21 @@ fn upload(caller: SignedIn<Text>, edit out: http.Stream, request: Request, sent:
     (state, tx, image) => {
       _ = access.writer_for(state, tx, :upload)
       error.check(image.blob.size > 0, "The body has to be the tile's image.", code: "empty_tile")
-      save_tile(edit state, edit tx, Tile { label, image, station: tx.user_id })
+      reply = save_tile(edit state, edit tx, Tile { label, image, station: tx.user_id }, memory)
+      room.check(fits_key)
+      reply
     },
   )
 }
 
-fn save_tile(edit state: State, edit tx: Tx, take tile: Tile) -> Response {
-  // It refuses just a withdrawn picture under a new label.
+fn save_tile(edit state: State, edit tx: Tx, take tile: Tile, memory: Memory) -> Response {
+  // It refuses just a new tile that has a withdrawn picture, or that there's no room for.
   claim fails
-    == ((old state).withdrawn_pictures.row(tile.picture()) is not none and every stored: Text {
-      not (old state).is_copy(stored, tile.label, tile.image.sha256)
-    })
+    == (((old state).withdrawn_pictures.row(tile.picture()) is not none
+        or not memory.fits_tile_or_manifest(old state))
+      and every stored: Text {
+        not (old state).is_copy(stored, tile.label, tile.image.sha256)
+      })
 
   if state.find_copy(tile.label, tile.image.sha256) is some(known) {
     return respond(state, 200, known)
@@ -122,6 +129,7 @@ fn save_tile(edit state: State, edit tx: Tx, take tile: Tile) -> Response {
     fail error.conflict("Quality staff have withdrawn this picture.", code: "withdrawn_picture")
   }
 
+  room.check(memory.fits_tile_or_manifest(state))
   id = tx.new_id()
   state.tiles.insert(id, tile)
   respond(state, 201, id)
@@ -186,8 +194,13 @@ fn list(caller: SignedIn<Text>, request: Request, wanted: Wanted) -> TilePage {
 data NewWithdrawal is Json { reason: Reason, label_only: Bool = false }
 
 fn withdraw(caller: SignedIn<Text>, request: Request, id: Str, new: NewWithdrawal) -> Response {
-  database.write(request, caller, (state, tx) => {
-    save_withdrawal(edit state, edit tx, id, new)
+  memory = room.measure()
+
+  // A key takes more room than its withdrawal, which is safe to repeat without one.
+  var author = rules.caller(caller)
+  if not memory.fits_key_or_member() { author = author.ignore_idempotency_key() }
+  database.write(request, author, (state, tx) => {
+    save_withdrawal(edit state, edit tx, id, new, memory)
     respond(state, 200, id)
   })
 }
@@ -200,9 +213,14 @@ spec fn are_twins(state: State, id: Text, other: Text) -> Bool {
     and tile.image.sha256 == twin.image.sha256
 }
 
-fn save_withdrawal(edit state: State, edit tx: Tx, id: Str, new: NewWithdrawal) {
+fn save_withdrawal(edit state: State, edit tx: Tx, id: Str, new: NewWithdrawal, memory: Memory) {
+  // One that changes nothing needs no room.
   claim succeeds
-    == ((old state).roles.row(tx.user_id) == :quality and (old state).tiles.row(id) is not none)
+    == ((old state).roles.row(tx.user_id) == :quality
+      and (old state).tiles.row(id) is some(tile)
+      and (memory.fits_withdrawal(old state)
+        or (old state).withdrawn_pictures.row(tile.picture()) is not none
+        or (new.label_only and (old state).withdrawal_of(id) is not none)))
 
   // It takes the tile and, unless it's label only, all of its twins. It takes no other, and a tile
   // that's already withdrawn keeps its first time and reason.
@@ -230,9 +248,18 @@ fn save_withdrawal(edit state: State, edit tx: Tx, id: Str, new: NewWithdrawal) 
   picture = error.found(state.tiles.get(id)).picture()
   withdrawal = Withdrawal { at: tx.now, by: tx.user_id, reason: new.reason }
   tx.allow_when_full()  // A bad tile has to be stopped even when there's no room for new ones.
+  is_repeat = if new.label_only {
+    state.is_withdrawn(id)
+  } else {
+    state.withdrawn_pictures.has(picture)
+  }
+
+  if is_repeat { return }
+
+  room.check(memory.fits_withdrawal(state))
   if new.label_only {
-    if not state.is_withdrawn(id) { state.withdrawals.insert(id, withdrawal) }
-  } else if not state.withdrawn_pictures.has(picture) {
+    state.withdrawals.insert(id, withdrawal)
+  } else {
     state.withdrawn_pictures.insert(picture, withdrawal)
   }
 }

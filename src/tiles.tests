@@ -1,5 +1,6 @@
 import tasks
 
+const plenty = Memory { limit: 1 << 30, used: 0 }
 const crowd_size = 9_990  // There are only 10,001 different cloud covers.
 
 // What a crowd of tiles have in common. They differ in everything else.
@@ -35,7 +36,7 @@ test "an upload costs little, whatever it shares with the tiles that are already
   tasks.isolated(limits: tasks.Limits { cpu: :total(15ms) }, () => {
     var archive = copy state, tx = saved_state.fake_tx("station", Moment.epoch())
     for number in crowd_size - 10..crowd_size + 10 {
-      reply = save_tile(edit archive, edit tx, crowd_tile(common, number))
+      reply = save_tile(edit archive, edit tx, crowd_tile(common, number), plenty)
       expect reply.status == if number < crowd_size { 200 } else { 201 }
     }
   })

@@ -11,6 +11,7 @@ data Joined is Json { token: Text }
 pub data Withdrawn is Json { reason: Text }
 pub data Tile is Json { id: Text, x: Int, y: Int, sha256: Text, withdrawn: Withdrawn? }
 pub data Square is Json { x: Int, y: Int }
+
 pub data Manifest is Json {
   id: Text,
   tiles: List<Tile>,
@@ -63,7 +64,11 @@ pub fn signed_in(path: Url, name: Str) -> web.Client {
 pub fn member(boss: web.Client, role: Str, name: Str? = none) -> web.Client {
   api = signed_in("/join", name else role)
   body = json.object().put("role", role).finish()
-  _ = boss.request("/members/{name else role}/role", web.Request { method: "PUT", body: :json(body) })
+  _ = boss.request("/members/{name else role}/role", web.Request {
+    method: "PUT",
+    body: :json(body),
+  })
+
   api
 }
 

@@ -27,7 +27,9 @@ pub fn try_full_archive(filling: Filling, memory: Setting) {
     check(taken == pass_size, "two bad passes couldn't be withdrawn")
   }
 
-  for ids in bad_passes { _ = withdraw_all(people.quality, ids, 500, ".", label_only: false) }
+  for ids in bad_passes {
+    _ = withdraw_all(people.quality, ids, 500, ".", label_only: false)
+  }
 
   check_service(people, made)
   stop(server)

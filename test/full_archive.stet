@@ -27,7 +27,7 @@ fn fill_row(station: web.Client, y: Int) {
 }
 
 fn main() {
-  server = start([exec.EnvVar { name: "STET_MEMORY", value: "48M" }])
+  server = start([exec.EnvVar { name: "STET_MEMORY", value: "100M" }])
   boss = signed_in("/login", "boss")
   (station, quality) = (member(boss, "station"), member(boss, "quality"))
   customer = member(boss, "customer")
