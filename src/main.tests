@@ -280,6 +280,23 @@ test "a withdrawn tile is flagged in every manifest that used it, and isn't used
   })
 }
 
+// An order's reply is encoded whole, and a manifest that's asked for by its id is sent in pieces.
+test "a manifest is shown with the same bytes as its order's reply" with scenarios {
+  with_server(() => {
+    (station, quinn) = (member("station", "station"), member("quinn", "quality"))
+    ann = member("ann", "customer").with_header("idempotency-key", "k")
+    ids = List.filled_by(each(0..4), x => add_tile(station, x, 0, "03T14:00"))
+    id = created_id(order(ann))
+    if ids.last() is some(bad) { expect withdraw(quinn, bad, `"tiles":[\ñ`).status() == 200 }
+
+    (whole, shown) = (order(ann), ann.get("/manifests/{id}"))
+    expect shown.status() == 200 and shown.body == whole.body
+    for name in ["content-type", "content-length", "cache-control"] {
+      expect shown.header(name) == whole.header(name)
+    }
+  })
+}
+
 test "a withdrawn picture doesn't come back under another label" with scenarios {
   with_server(() => {
     (north, south) = (member("north", "station"), member("south", "station"))

@@ -24,7 +24,7 @@ pub fn add_routes(edit router: http.Router<Text>) {
   })
 
   router.read("GET /manifests", list)
-  router.read("GET /manifests/:id", show)
+  router.stream("GET /manifests/:id", send)
   router.write("DELETE /manifests/:id", delete)
 }
 
@@ -81,6 +81,39 @@ fn view(state: State, id: Str, saved: Saved) -> ManifestView {
     unavailable,
     withdrawn_count: state.withdrawn_count(saved.manifest),
   }
+}
+
+// A manifest's JSON is sent a tile at a time, since with long reasons it may not fit in memory.
+fn send(caller: SignedIn<Text>, edit out: http.Stream, request: Request, id: Str) {
+  claim before in_pieces(whole) { show(caller, _, id) returned whole }
+
+  pieces = in_pieces(show(caller, request, id))
+  out.send_with(http.json(200, ""), to => {
+    var length = 0
+    pieces.write(piece => length += piece.size)
+    to.set_length(length)
+    pieces.write(piece => to.add(piece))
+  })
+}
+
+// A manifest's tiles, and the JSON that comes before and after them.
+data Pieces { head: Text, tiles: List<TileView>, tail: Text }
+
+fn in_pieces(take shown: ManifestView) -> Pieces {
+  listed = replace(edit shown.tiles, [])
+  frame = json.encode(shown)
+  (before, after) = frame.cut_text(`"tiles":[`)
+  Pieces { head: before + `"tiles":[`, tiles: listed, tail: after else panic("it has that field") }
+}
+
+fn Pieces.write<E>(self, add: fn(Str) fails E) fails E {
+  add(@head)
+  for i, tile in @tiles {
+    if i > 0 { add(",") }
+    add(json.encode(tile))
+  }
+
+  add(@tail)
 }
 
 fn show(caller: SignedIn<Text>, request: Request, id: Str) -> ManifestView {
