@@ -226,14 +226,14 @@ fn candidates_for(state: State, squares: [Square], terms: Terms) -> List<List<Ca
 }
 
 fn check_tile_limit(state: State, squares: [Square], terms: Terms) {
-  total = squares.sum(square => {
-    (start, end) = key_range(square, terms)
-    state.tiles.all_by(it => it.place).from(start).before(end).count()
-  })
-
-  if total > max_candidates {
+  if squares.sum(square => tile_count(state, square, terms)) > max_candidates {
     fail error.new(422, "The field has too many tiles in those dates.", code: "too_many_tiles")
   }
+}
+
+fn tile_count(state: State, square: Square, terms: Terms) -> Size {
+  (start, end) = key_range(square, terms)
+  state.tiles.all_by(it => it.place).from(start).before(end).count()
 }
 
 fn key_range(square: Square, terms: Terms) -> (Place, Place) {
@@ -248,6 +248,7 @@ fn candidates_in(state: State, square: Square, terms: Terms) -> List<Candidate> 
 
   // Whole tiles are read one at a time, since a list of them might not fit in a request's memory.
   var candidates = List<Candidate>()
+  candidates.reserve(tile_count(state, square, terms))
   for row in state.tiles.all_by(it => it.place).from(start).before(end) {
     invariant are_genuine(candidates, state, square, terms)
     invariant every other: Text {

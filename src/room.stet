@@ -13,7 +13,7 @@ const bytes_per_tile = 630
 const bytes_per_square = 63
 
 // What an order works with for each tile in its squares and dates, if no two share a date.
-const order_bytes_per_tile = 210
+const order_bytes_per_tile = 250
 
 // The server's limit, and how much of it was taken, not counting requests, just before a change.
 pub data Memory { limit: Size, used: Size }
@@ -42,10 +42,10 @@ pub fn Memory.fits_withdrawal(self, state: State) -> Bool {
   @used < min(@share(65), @share(75) - largest_order)
 }
 
-// With 200M or more, nothing else can take the 18 MiB that's kept for withdrawals.
+// With 200M or more, nothing else can take the 14 MiB that's kept for withdrawals.
 pub proof fn withdrawals_have_room(memory: Memory, state: State, later: Memory) {
   require memory.limit >= 200 << 20 and later.limit == memory.limit
-  require later.used <= memory.used + (18 << 20)
+  require later.used <= memory.used + (14 << 20)
   claim if memory.fits_tile_or_manifest(state) { later.fits_withdrawal(state) }
 }
 
