@@ -16,15 +16,25 @@ import ./room { Memory }
 import ./state { database, Dates, Manifest, Saved, State, Unavailable }
 import ./tiles { PageSize, TileView }
 
+// This leaves room for the longest outline, even if it's written with indentation.
+const max_order_bytes = 256 << 10
+
 pub fn add_routes(edit router: http.Router<Text>) {
-  // This leaves room for the longest outline, even if it's written with indentation.
-  router.with(http.Options { max_body: 256 << 10 }, group => {
+  // An order may run long as it is. A higher `cpu` would let its change hold up other writes.
+  router.with(http.Options { max_body: max_order_bytes }, group => {
     group.write("POST /manifests", create)
-    group.read("POST /previews", preview)
   })
 
-  router.read("GET /manifests", list)
-  router.stream("GET /manifests/:id", send)
+  // The library lets a read pass its limit only while memory is plentiful, so these get all of a
+  // request's time. Their long work is in `database.read`, which takes turns with other requests.
+  router.with(http.Options { cpu: 30s }, reads => {
+    reads.read("GET /manifests", list)
+    reads.stream("GET /manifests/:id", send)
+    reads.with(http.Options { max_body: max_order_bytes }, group => {
+      group.read("POST /previews", preview)
+    })
+  })
+
   router.write("DELETE /manifests/:id", delete)
 }
 
