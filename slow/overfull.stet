@@ -2,8 +2,8 @@
 // starts on it with 200M, and then with what README.md asks for on an upgrade.
 import /test/api { check }
 import /test/passes {
-  check_preview, listed, ordered, pass_size, shown, sign_up_people, start_with_memory, stop, terms,
-  upload_pass,
+  call, check_preview, expecting, listed, ordered, pass_size, shown, sign_up_people,
+  start_with_memory, stop, terms, upload_pass, withdrawal,
 }
 
 fn main() {
@@ -11,7 +11,8 @@ fn main() {
   people = sign_up_people()
   _ = upload_pass(people.station, 0)
   made = ordered(201, people.ann, terms(to: "2026-01-01"))
-  for pass in 1..=20 {
+  bad = upload_pass(people.station, 1)[0]
+  for pass in 2..=20 {
     check(upload_pass(people.station, pass).size == pass_size, "no room")
   }
 
@@ -21,6 +22,7 @@ fn main() {
   server = start_with_memory("200M")
   check(listed(people.ann).map(it => it.id) == [made.id], "the list is wrong")
   for _ in 0..10 { check_preview(people.ann, 20) }
+  _ = expecting(200, call(people.quality, "POST", "/tiles/{bad}/withdrawal", withdrawal(bad, 100)))
   stop(server)
 
   server = start_with_memory("350M")

@@ -11,6 +11,7 @@ import ./state { State }
 // its squares and corners.
 const bytes_per_tile = 630
 const bytes_per_square = 63
+const largest_manifest_bytes = 4 << 20
 
 // What an order works with for each tile in its squares and dates, if no two share a date.
 const order_bytes_per_tile = 250
@@ -27,10 +28,14 @@ fn Memory.share(self, percent: Int) -> Int { @limit / 100 * percent }
 
 // Tiles and manifests are counted, since `used` wavers by several MB, and a full archive should
 // stay full. With the server's own memory, they then take about half of the limit.
-pub fn Memory.fits_tile_or_manifest(self, state: State) -> Bool {
+fn Memory.left_for_archive(self, state: State) -> Int {
   counted = bytes_per_tile * (state.tiles.size() + state.manifests.size())
     + bytes_per_square * state.total_manifest_size()
-  counted < @share(45) - (15 << 20) and @fits_key_or_member()
+  @share(45) - (15 << 20) - counted
+}
+
+pub fn Memory.fits_tile_or_manifest(self, state: State) -> Bool {
+  @left_for_archive(state) > 0 and @fits_key_or_member()
 }
 
 // The library keeps these, so they can only be measured.
@@ -38,6 +43,10 @@ pub fn Memory.fits_key_or_member(self) -> Bool { @used < @share(53) }
 
 // Withdrawals may take all but what the largest request needs.
 pub fn Memory.fits_withdrawal(self, state: State) -> Bool {
+  // This archive was filled by an older server, or with more memory. It may have no room to keep
+  // for requests, and that's no reason to go on sending a bad tile.
+  if @left_for_archive(state) < -largest_manifest_bytes { return true }
+
   largest_order = order_bytes_per_tile * min(state.tiles.size(), max_candidates)
   @used < min(@share(65), @share(75) - largest_order)
 }
