@@ -222,7 +222,7 @@ fn candidates_for(state: State, squares: [Square], terms: Terms) -> List<List<Ca
   }
 
   check_tile_limit(state, squares, terms)
-  squares.map(square => candidates_in(state, square, terms))
+  squares.map(square => candidates_in(state, square, terms, tile_count(state, square, terms)))
 }
 
 fn check_tile_limit(state: State, squares: [Square], terms: Terms) {
@@ -240,7 +240,8 @@ fn key_range(square: Square, terms: Terms) -> (Place, Place) {
   (place_of(square, terms.from.start_of_day()), place_of(square, terms.to.start_of_day() + 24h))
 }
 
-fn candidates_in(state: State, square: Square, terms: Terms) -> List<Candidate> {
+// `expected` only sizes the list, which could otherwise take twice the memory.
+fn candidates_in(state: State, square: Square, terms: Terms, expected: Size) -> List<Candidate> {
   claim are_genuine(result, state, square, terms)
   claim are_complete(result, state, square, terms)
 
@@ -248,7 +249,7 @@ fn candidates_in(state: State, square: Square, terms: Terms) -> List<Candidate> 
 
   // Whole tiles are read one at a time, since a list of them might not fit in a request's memory.
   var candidates = List<Candidate>()
-  candidates.reserve(tile_count(state, square, terms))
+  candidates.reserve(expected)
   for row in state.tiles.all_by(it => it.place).from(start).before(end) {
     invariant are_genuine(candidates, state, square, terms)
     invariant every other: Text {
