@@ -41,21 +41,24 @@ pub fn Memory.fits_tile_or_manifest(self, state: State) -> Bool {
 // The library keeps these, so they can only be measured.
 pub fn Memory.fits_key_or_member(self) -> Bool { @used < @share(53) }
 
-// Withdrawals may take all but what the largest request needs.
+// Withdrawals may take all but what the largest order, or the largest reply, needs.
 pub fn Memory.fits_withdrawal(self, state: State) -> Bool {
   // This archive was filled by an older server, or with more memory. It may have no room to keep
   // for requests, and that's no reason to go on sending a bad tile.
   if @left_for_archive(state) < -largest_manifest_bytes { return true }
 
   largest_order = order_bytes_per_tile * min(state.tiles.size(), max_candidates)
-  @used < min(@share(65), @share(75) - largest_order)
+  @used < min(@share(62), @share(75) - largest_order)
 }
 
-// With 200M or more, nothing else can take the 14 MiB that's kept for withdrawals.
+// With 200M or more, withdrawals get 12 MiB past the last room for anything else, whatever the
+// archive holds.
 pub proof fn withdrawals_have_room(memory: Memory, state: State, later: Memory) {
   require memory.limit >= 200 << 20 and later.limit == memory.limit
-  require later.used <= memory.used + (14 << 20)
-  claim if memory.fits_tile_or_manifest(state) { later.fits_withdrawal(state) }
+  require later.used <= memory.used + (12 << 20)
+  claim if memory.fits_key_or_member() or memory.fits_tile_or_manifest(state) {
+    later.fits_withdrawal(state)
+  }
 }
 
 // A change that adds nothing else still stores its idempotency key.
