@@ -1,11 +1,7 @@
 # Notes
 
 ## Open questions about the spec
-- **Should an order get its old manifest once the archive would answer it differently?** The ticket on
-  repeated orders makes no exception for that. But the old one may by then have a withdrawn tile, a
-  wider or older window, or a wrong `why`, against rules 2, 3, 10, 11 and 12. Those rules are kept, so
-  that order gets 201 and a new manifest. A tile that only wins a tie counts too, such as a picture
-  that was reprocessed, since SPEC.md gives ties to the newest.
+None.
 
 ## Rules that must always hold
 1. Every square that overlaps my field is in my manifest once, and no other square is.
@@ -27,6 +23,13 @@
     that the preview showed.
 13. An order that gets 200 adds no manifest, and takes none of my quota.
 14. The manifest that I get is my own, and is for just the outline, dates and limits that I sent.
+15. However full the archive is, I can read and list the manifests that I have, with their flags, and
+    preview an order.
+16. An order within the limits gets its manifest, or 507 because the archive is full, and then nothing
+    was saved.
+17. A full archive still lets quality staff log in and withdraw two passes over the largest field.
+
+Rules 15 to 17 are for one request at a time, with the memory that README.md asks for.
 
 ## Other rules
 - A member has one role at a time. Being an admin isn't a role, and only lets one give roles.
@@ -44,15 +47,17 @@
 - A preview gets 400 even for a `max_days` of null, since the field is there.
 - A `max_days` may be written as 3.0, but not with an exponent or in quotes.
 - A list of manifests doesn't show `max_days`, just as it doesn't show an order's other terms.
-- When the archive has filled the server's memory, uploads and orders get 507. A small reserve keeps
-  withdrawals, changes of role and deletions working. A matching order with no `idempotency-key` stores
-  nothing, so it gets its 200 then, as a tile that's sent again does, if there's room to assemble it.
+- In a full archive, a matching order and a tile that's sent again still get their 200. Under a new
+  `idempotency-key` they may get 507, since the key has to be stored, and so may a sign-up. Changes of
+  role and deletions go on working.
+- When there's no room for a key, a withdrawal ignores its own, and is answered as if it had none.
+- If it's keys or accounts that have filled the archive, its 507s may come and go.
+- No caller has a limit on their number of idempotency keys, so a customer's can fill the archive too.
 - A member who is no longer a customer can't reach their manifests until they're one again.
   Deleting an account deletes its manifests.
 - An order that's repeated under an idempotency key gets 404 if its manifest has been deleted.
 - An upload that's repeated under an idempotency key gets its first reply, even if the tile has since
   been withdrawn or the station has lost its role.
-- Sending a tile again doesn't mend an image that the disk has lost. That takes a backup.
 - A corner that repeats the one before it counts toward the quota, but not toward an order's 1,000.
 - A list starts from its first page if it doesn't recognize the cursor.
 - The last admin may delete their account. To get another, restart with a new `ADMIN_NAME`.
@@ -62,9 +67,13 @@
   an edge or a corner, doesn't.
 - A window is measured in UTC dates first, and then in time.
 - Only quality staff may download a withdrawn tile, and a withdrawal is final.
-- A new manifest never starts out flagged. If a chosen tile is withdrawn meanwhile, the order is
-  assembled again while other writes wait. If that needs more than a second it gets 422, and can be
-  sent again.
+- A download that has begun may finish after its tile is withdrawn.
+- A manifest is unflagged when it's saved, but the order's reply may have a flag, from a withdrawal just
+  after. If a chosen tile is withdrawn before the save, the order is assembled again while other writes
+  wait. A very large one needs more than a second for that, so it gets 422, and can be sent again
+  unchanged.
+- An image that's lost or damaged gets 503, and its tile can still be chosen. Sending the tile again
+  doesn't mend it, so that takes a backup. The health check doesn't look at images.
 - The limits on an order stay, and its 1,000,000 tiles include cloudy and withdrawn ones. There's no
   rate limit.
 - An admin gives the roles, and names aren't confirmed. A name goes to whoever asks first, even an

@@ -1,7 +1,7 @@
 # Clear Sky Tile Picker
 An HTTP service that stores satellite tiles, and assembles a customer's field from clear ones that
 were taken as close together in time as possible. Ground stations upload tiles, customers order
-manifests, and quality staff withdraw bad tiles. NOTES.md has the rules and the open questions.
+manifests, and quality staff withdraw bad tiles. NOTES.md has the rules.
 
 ## Running it
 ```sh
@@ -59,26 +59,51 @@ The preview shows two choices, and the order takes the first by sending its `day
  "unavailable":[{"x":2,"y":5,"why":"outside_window"}],"withdrawn_count":0}
 ```
 
-**When you upgrade a server from before repeated orders were matched,** each saved manifest takes
-about 120 more bytes of memory, for an index that keeps orders quick, and tiles take no more. First
-raise `STET_MEMORY` by 2 MB for each 10,000 manifests, unless there's that much to spare. That's up to
-three quarters more if one-square manifests are all that it holds. Otherwise withdrawals may get 507,
-or the server may not start, until you do.
+## Memory
+Images are on disk, but the rest of the archive is in memory. `STET_MEMORY` sets the limit, which is
+otherwise the container's or the machine's. **The least that's supported is 200M, which holds 120,000
+tiles. Add 14M for each further 10,000.**
 
-**When you upgrade a server from before `max_days`,** each unavailable square in a saved manifest
-takes about 4 more bytes of memory, and tiles take no more. That's about a fifth more if such squares
-are all that it holds. If its memory is full or nearly so, first raise `STET_MEMORY` by a quarter, or
-withdrawals may get 507 until you do. The older server won't start once a manifest has a `why` or a
-`max_days`.
+| Tiles | `STET_MEMORY` |
+|-|-|
+| 120,000 | 200M |
+| 260,000 | 400M |
+| 500,000 | 740M |
+| 1,000,000 | 1450M |
 
-**When you upgrade a server from before `label_only`,** its tiles take about 6% more memory, for an
-index that keeps uploads quick. If its memory is full or nearly so, first raise `STET_MEMORY` by a
-tenth. Otherwise the index may use up the reserve, and withdrawals get 507 until you do.
+Count each manifest as a tile, and one more for every ten of its squares and corners, so the largest
+field's is about 1,000. Count a day's idempotency keys as a tile each, and withdrawals as half of one,
+or a whole one if their reasons are long.
+
+- **The archive is full** at about half of the limit, and new tiles and new manifests then get 507. The
+  rest is kept for requests and withdrawals, so customers can still read, list and preview, and staff
+  can log in. To make room, restart with more memory, or delete manifests.
+- **A full archive takes at least 20,000 withdrawals** with reasons of 100 bytes. Full of tiles at 200M,
+  it took about 70,000 of those, or 28,000 with reasons of 500 bytes, and more memory takes more. After
+  that they get 507, so that customers' requests still fit.
+- **Many large requests at once** may not all fit, since room is kept for just one. A read, a preview
+  or a login may then get 503, a manifest's reply may be cut short, and an order may get 503 or 500
+  `unsure`. Send it again, since an order that was saved is matched.
+- **An order that's repeated under its key** may get that 500 even alone, if thousands of its tiles have
+  since been withdrawn with long reasons full of quotes or control characters. `GET /manifests/:id`
+  still shows its manifest.
+
+**When you upgrade a server that filled three quarters of its memory,** first set `STET_MEMORY` as
+above, or just raise it by three quarters, as from 200M to 350M. Until then its data opens, but uploads
+and new orders get 507 if it's past the table's figure, and large requests may fail as they used to.
+Each manifest takes about 100 more bytes, and tiles take no more.
+
+A server that's older still needs more on top of that, if its memory is full or nearly so. Otherwise
+withdrawals may get 507, or it may not start.
+- *From before repeated orders were matched,* add 2 MB for each 10,000 manifests.
+- *From before `max_days`,* add a quarter, since each unavailable square takes about 4 more bytes. The
+  older server won't start once a manifest has a `why` or a `max_days`.
+- *From before `label_only`,* add a tenth, since tiles take about 6% more.
 
 ## The API
 | Route | Who | What it does |
 |-|-|-|
-| `POST /join`, `POST /login` | anyone | Takes `name` and `password`, and returns a `token` that lasts 30 days |
+| `POST /join`, `POST /login` | anyone | Takes `name` and `password`, and returns a `token` that lasts 30 days. An account may have 20 sessions, and a login beyond that ends the one that was used longest ago |
 | `GET /me`, `POST /logout`, `DELETE /me` | a member | Shows their role, logs out, or deletes the account. That needs `password` ten minutes after a login |
 | `PUT /members/:name/role` | an admin | Sets `role` to `customer`, `station`, `quality` or null |
 | `POST /tiles?x&y&taken_at&cloud` | a station | Stores the body as a tile, with 201. The same label and bytes again get 200 and the first tile. A withdrawn picture under a new label gets 409 `withdrawn_picture` |
@@ -93,7 +118,7 @@ tenth. Otherwise the index may use up the reserve, and withdrawals get 507 until
 
 A list takes `limit` (up to 200) and `cursor`, which is the last page's `next`. An error is
 `{"error":"code","message":"…"}`. An order that's repeated with the same `idempotency-key` header
-gets the manifest and the status of its first reply.
+gets the manifest and the status of its first reply. A key lasts a day.
 
 - **The grid.** Square x,y reaches from (x, y) to (x + 1, y + 1), and the grid reaches 1,000,000 each
   way. An outline is one ring of `[x, y]` corners with up to 6 decimal places, which mustn't cross
@@ -117,16 +142,14 @@ gets the manifest and the status of its first reply.
     in the same order, counting any that repeat.
   - *Its answer is the same:* a new manifest would have just the same tiles and each `why`. If an
     upload or a withdrawal has changed those, the order gets 201 and a new manifest. So ordering again
-    still replaces a withdrawn tile, or picks up a better one.
+    still replaces a withdrawn tile, or picks up a better one, even one that only wins a tie.
 
   If several manifests match, the order gets the newest. One with a `why` of null never matches. An
   order under a new `idempotency-key` is matched like any other.
 - **A preview** has the field's number of `squares`, and its `choices`: each window that the order
   would get with some limit or with none, narrowest first. To order one, send its `days` as
   `max_days`, or no limit if that's over 60. A preview is refused as its order would be, but works
-  when the quota or the archive is full. In a full archive a request gets about a hundredth of
-  `STET_MEMORY`. At 200 MB, that's enough for 10,000 squares with tiles on any of 120 dates. A
-  preview that needs more gets 503, and fewer dates need less.
+  when the quota or the archive is full.
 - **Withdrawals.** Tiles are *twins* if they have the same square and the same bytes, whatever their
   time, cloud cover or station. Quality staff choose between two kinds:
   - *If the picture is bad,* leave `label_only` out. This ordinary withdrawal takes all the twins too,
@@ -142,13 +165,11 @@ gets the manifest and the status of its first reply.
   take its twins.
 - **Sizes.** An image may have 256 MiB. An order may have 1,000 corners, 10,000 squares, and
   1,000,000 tiles in those squares and dates, which takes a second or two, as does its preview. A
-  customer may keep 10,000 manifests, with 1,000,000 squares and corners in all. Images are on disk,
-  but each million tiles take about 650 MB of memory.
+  customer may keep 10,000 manifests, with 1,000,000 squares and corners in all.
 
 ## What's proved, and what's tested
 The proofs trust the library's store, its indexes and its sign-in. They say what's true of a request
 that succeeds, and not that it will succeed: it may still be refused, or run out of memory or time.
-REVIEWS.md has the known cases where that goes wrong.
 
 **Proved of every order,** against the whole archive as it was when the order was assembled
 (src/promises.stet):
@@ -197,6 +218,8 @@ SHA-256:
   twins. It takes no other tile, and one that was already withdrawn keeps its first time and reason.
 - An ordinary withdrawal *bars* its picture in that square, and a label-only one bars nothing.
 - A barred picture is refused under a new label, but not under one that it's already stored with.
+- Otherwise, a tile or quality staff's withdrawal of a stored tile is refused just when it would add
+  something and src/room.stet finds no room for it.
 
 That the routes hand these steps what was sent is only tested. So is that an upload is stored with its
 own square, time, cloud cover and bytes.
@@ -204,16 +227,18 @@ own square, time, cloud cover and bytes.
 **Proved of every route,** and also checked at each change:
 - Only an admin gives a role, only a station adds a tile, and only quality staff withdraw one.
 - A manifest has no withdrawn tile at the moment that it's saved, even if the order raced a withdrawal.
-  A tile that's withdrawn just after may already be flagged in the order's reply.
 - Once a picture is barred it stays so, and gets no new tile, even if the upload raced the withdrawal.
 - A tile, a withdrawal or a manifest never changes, and only its customer can delete a manifest.
+
+**Proved of memory:** a new manifest is saved only if src/room.stet finds room for it. From 200M up, it
+allows withdrawals for 12 MiB past the last point at which it allows a tile, a manifest, a key or a
+sign-up. That 20,000 withdrawals fit in that, and requests in what's left, is only tested.
 
 **Checked at each change,** but not proved: the quota.
 
 **Only tested:**
-- Which orders and previews are refused, for a bad outline or for too many corners, squares or tiles,
-  and that the largest fit in memory while the archive isn't full.
-- What still works when the quota or the memory is full, such as a preview, a match or a withdrawal.
+- Which orders and previews are refused, for a bad outline or for too many corners, squares or tiles.
+- What still works when the quota or the archive is full, and the figures under Memory.
 - How requests and replies are read and written, the roles that the other routes ask for, the limits
   on an upload, and what goes when an account is deleted.
 - Races, that uploads don't wait for a preview, and that crashes and disk faults lose nothing that was
@@ -222,13 +247,18 @@ own square, time, cloud cover and bytes.
 The whole server is also compared with a plain list of tiles, over generated uploads, withdrawals,
 orders, deletions, previews and power losses.
 
-test/run.stet runs the largest image, field and outline through the built server, and
-test/full_archive.stet fills its memory. test/crowded_square.stet times 40,000 uploads to one square,
-and the three test/upgrade scripts start on older servers' data. The gate leaves out the orders and
-previews with 1,000,000 tiles, and a repeat once there are more, which take about five minutes and
-5 GB of disk:
+test/run.stet runs the largest image, field and outline through the built server. test/full_archive.stet
+and test/full_of_manifests.stet fill its memory, and test/long_reads.stet lists a full quota with too
+little. test/crowded_square.stet times 40,000 uploads to one square, and the three test/upgrade scripts
+start on older servers' data. The gate leaves out the scripts in slow/, which take minutes each, and up
+to 5 GB of disk. Each says at its top what it tries.
 ```sh
 stet build
-PROGRAM=$PWD/tmp/main DATA=$(mktemp -d) PORT=8099 URL=http://127.0.0.1:8099 \
-  stet run slow/largest_order.stet
+export PROGRAM=$PWD/tmp/main PORT=8099 URL=http://127.0.0.1:8099
+for script in busy_station filling two_bad_passes overfull largest_order; do
+  DATA=$(mktemp -d) stet run slow/$script.stet
+done
+for filling in whole_passes scattered_dates one_square keyed_uploads; do
+  DATA=$(mktemp -d) FILLING=$filling stet run slow/any_filling.stet
+done
 ```
