@@ -88,10 +88,11 @@ or a whole one if their reasons are long.
   since been withdrawn with long reasons full of quotes or control characters. `GET /manifests/:id`
   still shows its manifest.
 
-**When you upgrade a server that filled three quarters of its memory,** first set `STET_MEMORY` as
-above, or just raise it by three quarters, as from 200M to 350M. Until then its data opens, but uploads
-and new orders get 507 if it's past the table's figure, and large requests may fail as they used to.
-Each manifest takes about 100 more bytes, and tiles take no more.
+**When you upgrade a server from before room was kept,** first set `STET_MEMORY` as above. If its
+archive is full, raising it by three quarters will do, as from 200M to 350M, though one that's mostly
+manifests may then still be full. With less, its data opens, but uploads and new orders get 507 sooner
+than they did, and large requests may fail as they used to. Each manifest takes up to 100 more bytes,
+and tiles take no more.
 
 A server that's older still needs more on top of that, if its memory is full or nearly so. Otherwise
 withdrawals may get 507, or it may not start.
