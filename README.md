@@ -84,10 +84,15 @@ or a whole one if their reasons are long.
 - **Many large requests at once** may not all fit, since room is kept for just one. A read, a preview
   or a login may then get 503, a manifest's reply may be cut short, and an order may get 503 or 500
   `unsure`. Send it again, since an order that was saved is matched.
-- **An order that's repeated under its key** may get that 500 even alone, if thousands of its tiles have
-  since been withdrawn with long reasons full of quotes or control characters. `GET /manifests/:id`
-  still shows its manifest.
 
+### Known limits
+- **A customer's idempotency keys can fill the archive for a day,** since no caller has a limit on their
+  number of keys.
+- **An order that's repeated under its key can get 500** even when it's the only request, if thousands
+  of its tiles have since been withdrawn with long reasons full of quotes or control characters.
+  `GET /manifests/:id` still shows its manifest.
+
+### Upgrading
 **When you upgrade a server from before room was kept,** first set `STET_MEMORY` as above. If its
 archive is full, raising it by three quarters will do, as from 200M to 350M, though one that's mostly
 manifests may then still be full. With less, its data opens, but uploads and new orders get 507 sooner
@@ -123,7 +128,8 @@ gets the manifest and the status of its first reply. A key lasts a day.
 
 - **The grid.** Square x,y reaches from (x, y) to (x + 1, y + 1), and the grid reaches 1,000,000 each
   way. An outline is one ring of `[x, y]` corners with up to 6 decimal places, which mustn't cross
-  or touch itself. It overlaps a square if they share some area.
+  or touch itself. It overlaps a square if they share some area, however little, and not if it only
+  grazes an edge or a corner.
 - **Dates and clouds.** Dates are in UTC, cloud cover is a percentage with up to 2 places, and an
   order's limits are inclusive. A `taken_at` more than 5 minutes ahead is refused.
 - **The choice.** The window is the fewest dates that cover every square that can be covered. Within
