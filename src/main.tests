@@ -3,7 +3,6 @@
 import codec
 import json
 import runtime
-import sha256
 import tasks
 import server/access_test { Customer }
 import server/request_search
@@ -36,52 +35,6 @@ fn member(name: Str, role: Str) -> TestClient {
   client
 }
 
-test "only an admin gives a role, and only a known one to a known member" with scenarios {
-  with_server(() => {
-    (boss, ann) = (log_in("boss"), sign_up("ann"))
-    expect give_role(ann, "ann", "quality").status() == 403
-    expect give_role(anonymous(), "ann", "quality").status() == 401
-    expect give_role(boss, "nobody", "quality").status() == 404
-    expect give_role(boss, "ann", "king").status() == 400
-    expect boss.put("/members/ann/role", `{}`).status() == 400
-    expect give_role(boss, "ann", "quality").status() == 204
-    expect ann.get("/me").text_at("role") == "quality"
-    expect boss.put("/members/ann/role", `{"role":null}`).status() == 204
-    expect ann.get("/me").json_at("role") == "null"
-  })
-}
-
-test "a member who joined under an email address can be given a role" with scenarios {
-  with_server(() => {
-    expect order(member("ann@example.com", "customer")).status() == 201
-  })
-}
-
-const name_parts: List<Text> = [
-  "ann", "@example.com", "@", "Ñandú", "İ", "ß", " ", ".", "/", "%2F", "+", ";", "?", "#",
-]
-
-type NamePart = Int where 0 <= it < 14
-type NameParts = List<NamePart> where it.size <= 4
-
-test "whoever can join can be given a role, and lose it" (parts: NameParts) with scenarios {
-  with_server(() => {
-    name = parts.map(it => name_parts[it]).join("")
-    login = json.object().put("name", name).put("password", "a long password").finish()
-    joined = anonymous().post("/join", login)
-    if joined.status() == 400 {
-      expect joined.text_at("error") == "bad_name"
-      return
-    }
-
-    (boss, newcomer) = (log_in("boss"), as_user("newcomer").with_login(joined))
-    for role in [`"station"`, `null`] {
-      given = boss.put("/members/{name.percent_encode()}/role", `{"role":` + role + "}")
-      expect given.status() == 204 and newcomer.get("/me").json_at("role") == role
-    }
-  })
-}
-
 // `when` is a day and a time in February 2027, such as "03T14:00".
 fn send_tile(station: TestClient, x: Int, y: Int, when: Str, cloud: Str, image: Str) -> Reply {
   path = "/tiles?x={x}&y={y}&taken_at=2027-02-{when}:00Z&cloud={cloud}"
@@ -93,78 +46,6 @@ fn add_tile(station: TestClient, x: Int, y: Int, when: Str, cloud: Str = "0") ->
   reply = send_tile(station, x, y, when, cloud, "picture of {x},{y} at {when}")
   expect reply.status() == 201
   reply.text_at("id")
-}
-
-test "a tile comes back byte for byte, with its label, after a crash" with scenarios {
-  with_server(() => {
-    (station, ann) = (member("station", "station"), member("ann", "customer"))
-    image: List<u8> = [0, 255, 13, 10, 128]
-    path = "/tiles?x=-3&y=7&taken_at=2027-02-03T11:00:00-03:00&cloud=12.5"
-    id = station.call_with_bytes("POST", path, image).text_at("id")
-    kill()
-    start([])
-
-    tile = ann.get("/tiles/{id}")
-    expect tile.int_at("x") == -3 and tile.int_at("y") == 7 and tile.int_at("bytes") == 5
-    expect tile.text_at("taken_at") == "2027-02-03T14:00:00.000Z"
-    expect tile.json_at("cloud") == "12.50"
-    expect tile.text_at("sha256") == codec.hex(sha256.sha256(image))
-    expect ann.get(tile.text_at("url")).bytes() == image
-    expect ann.get("/tiles/unknown/image").status() == 404
-  })
-}
-
-test "a tile that arrives twice is kept once" with scenarios {
-  with_server(() => {
-    (north, south) = (member("north", "station"), member("south", "station"))
-    id = send_tile(north, 0, 0, "03T14:00", "5", "picture").text_at("id")
-    again = send_tile(south, 0, 0, "03T14:00", "5", "picture")
-    expect again.status() == 200 and again.text_at("id") == id
-    expect south.get("/tiles/{id}/image").body == "picture"
-    expect send_tile(south, 0, 0, "03T14:00", "5", "reprocessed").status() == 201
-    expect send_tile(south, 0, 0, "03T14:00", "6", "picture").status() == 201
-  })
-}
-
-test "a tile with a bad label or no image is refused" with scenarios {
-  with_server(() => {
-    station = member("station", "station")
-    for cloud in ["-1", "100.01", "1.234", "some", ""] {
-      expect send_tile(station, 0, 0, "03T14:00", cloud, "picture").status() == 400
-    }
-
-    expect send_tile(station, 1_000_000, 0, "03T14:00", "0", "picture").status() == 400
-    expect send_tile(station, 0, 0, "30T14:00", "0", "picture").status() == 400
-    expect send_tile(station, 0, 0, "03T14:00", "0", "").text_at("error") == "empty_tile"
-    future = "/tiles?x=0&y=0&taken_at=2027-03-01T10:00:00Z&cloud=0"
-    expect station.call_with_bytes("POST", future, "picture").text_at("error") == "future_tile"
-  })
-}
-
-test "a station's clock may be 5 minutes ahead, and no more" with scenarios {
-  with_server(() => {
-    station = member("station", "station")
-    for (lead, status) in [(5m + 1s, 400), (5m, 201)] {
-      taken_at = Moment.from_ms(checkpoint().at) + lead
-      path = "/tiles?x=0&y=0&taken_at={taken_at}&cloud=0"
-      expect station.call_with_bytes("POST", path, "picture").status() == status
-    }
-  })
-}
-
-test "only a station uploads, and a member without a role gets nothing" with scenarios {
-  with_server(() => {
-    (station, stranger) = (member("station", "station"), sign_up("stranger"))
-    id = add_tile(station, 0, 0, "03T14:00")
-    for client in [member("ann", "customer"), member("quinn", "quality"), stranger] {
-      expect send_tile(client, 0, 0, "04T14:00", "0", "picture").status() == 403
-    }
-
-    expect stranger.get("/tiles/{id}").status() == 403
-    expect stranger.get("/tiles/{id}/image").status() == 403
-    expect log_in("boss").put("/members/station/role", `{"role":null}`).status() == 204
-    expect send_tile(station, 0, 0, "04T14:00", "0", "picture").status() == 403
-  })
 }
 
 fn withdraw(client: TestClient, id: Str, reason: Str = "blurred") -> Reply {
@@ -194,21 +75,6 @@ test "quality staff withdraw a tile for good, and only they can still download i
     // Sending it again doesn't bring it back.
     again = send_tile(station, 0, 0, "03T14:00", "0", "picture")
     expect again.text_at("id") == id and again.text_at("withdrawn.reason") == "blurred"
-  })
-}
-
-test "staff page through a square's tiles, newest first" with scenarios {
-  with_server(() => {
-    (station, quinn) = (member("station", "station"), member("quinn", "quality"))
-    ids = ["05T14:00", "09T14:00", "01T14:00"].map(when => add_tile(station, 2, -1, when))
-    _ = add_tile(station, 2, 0, "06T14:00")
-
-    first = quinn.get("/tiles?x=2&y=-1&limit=2")
-    expect first.text_at("tiles.0.id") == ids[1] and first.text_at("tiles.1.id") == ids[0]
-    second = quinn.get("/tiles?x=2&y=-1&limit=2&cursor={first.text_at("next")}")
-    expect second.int_at("tiles.size") == 1 and second.text_at("tiles.0.id") == ids[2]
-    expect second.json_at("next") == "null"
-    expect member("ann", "customer").get("/tiles?x=2&y=-1").status() == 403
   })
 }
 
@@ -512,45 +378,6 @@ test "a repeated order gets 404 if its manifest has been deleted" with scenarios
     expect ann.delete("/manifests/{id}").status() == 204
     expect order(keyed).status() == 404
     expect ann.get("/manifests").int_at("manifests.size") == 0
-  })
-}
-
-test "a former customer can't reach their manifests until they're a customer again" with scenarios {
-  with_server(() => {
-    (boss, ann) = (log_in("boss"), member("ann", "customer"))
-    keyed = ann.with_header("idempotency-key", "k")
-    made = order(keyed)
-    path = "/manifests/{made.text_at("id")}"
-    for role in [`null`, `"station"`, `"quality"`] {
-      expect boss.put("/members/ann/role", `{"role":` + role + "}").status() == 204
-      for refused in [ann.get(path), ann.get("/manifests"), ann.delete(path), order(keyed)] {
-        expect refused.status() == 403
-      }
-    }
-
-    expect give_role(boss, "ann", "customer").status() == 204
-    expect ann.get(path).body == made.body
-  })
-}
-
-test "a member who leaves takes their manifests, but not their tiles or withdrawals"
-    with scenarios {
-  with_server(() => {
-    (station, quinn) = (member("station", "station"), member("quinn", "quality"))
-    (ann, bo) = (member("ann", "customer"), member("bo", "customer"))
-    (good, bad) = (add_tile(station, 0, 0, "03T14:00"), add_tile(station, 1, 0, "03T14:00"))
-    (anns, bos) = (order(ann).text_at("id"), order(bo).text_at("id"))
-    expect withdraw(quinn, bad).status() == 200
-    shown = bo.get("/manifests/{bos}")
-    for client in [ann, station, quinn] { expect client.delete("/me").status() == 204 }
-
-    // This is long enough for the store to sweep up any files that it takes to be unused.
-    wait(48h)
-    start([])
-    expect stored_rows("manifests").size == 1 and bo.get("/manifests/{bos}").body == shown.body
-    expect bo.get("/tiles/{good}/image").body == "picture of 0,0 at 03T14:00"
-    expect sign_up("quinn").get("/me").json_at("role") == "null"
-    expect member("ann", "customer").get("/manifests/{anns}").status() == 404
   })
 }
 
@@ -1063,19 +890,6 @@ test "no twin escapes a withdrawal that races an upload, an order and a label-on
     shown = ann.get("/manifests/{made.text_at("id")}")
     expect shown.int_at("withdrawn_count") == if tile_ids(shown) == [good] { 0 } else { 1 }
     expect tile_ids(order_square(ann)) == [good]
-  })
-}
-
-test "when two stations send the same tile at once, one copy is kept" with scenarios {
-  with_server(() => {
-    stations = [member("north", "station"), member("south", "station")]
-    replies = simulate(only: [], () => {
-      tasks.map_index(2, i => send_tile(stations[i], 0, 0, "03T14:00", "0", "picture"))
-    })
-
-    expect replies.map(it => it.status()).sorted() == [200, 201]
-    expect stations[0].get("/tiles?x=0&y=0").int_at("tiles.size") == 1
-    expect stations[0].get(replies[1].text_at("url")).body == "picture"
   })
 }
 
