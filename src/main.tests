@@ -57,27 +57,6 @@ fn withdraw_label(client: TestClient, id: Str, reason: Str = "wrong date") -> Re
   client.post("/tiles/{id}/withdrawal", body)
 }
 
-test "quality staff withdraw a tile for good, and only they can still download it" with scenarios {
-  with_server(() => {
-    (station, ann) = (member("station", "station"), member("ann", "customer"))
-    quinn = member("quinn", "quality")
-    id = send_tile(station, 0, 0, "03T14:00", "0", "picture").text_at("id")
-    expect withdraw(station, id).status() == 403 and withdraw(ann, id).status() == 403
-    expect withdraw(quinn, "unknown").status() == 404 and withdraw(quinn, id, " ").status() == 400
-    expect ann.get("/tiles/{id}").json_at("withdrawn") == "null"
-
-    expect withdraw(quinn, id, "blurred").status() == 200
-    expect withdraw(quinn, id, "striped").text_at("withdrawn.reason") == "blurred"
-    expect ann.get("/tiles/{id}").text_at("withdrawn.reason") == "blurred"
-    expect ann.get("/tiles/{id}/image").status() == 410
-    expect quinn.get("/tiles/{id}/image").body == "picture"
-
-    // Sending it again doesn't bring it back.
-    again = send_tile(station, 0, 0, "03T14:00", "0", "picture")
-    expect again.text_at("id") == id and again.text_at("withdrawn.reason") == "blurred"
-  })
-}
-
 // It overlaps the squares 0,0 and 1,0 and 2,0.
 const strip = "[[0.5,0.2],[2.5,0.2],[2.5,0.8],[0.5,0.8]]"
 
@@ -123,29 +102,6 @@ test "a manifest has the tightest clear tiles, and names the squares that have n
   })
 }
 
-test "a withdrawn tile is flagged in every manifest that used it, and isn't used again"
-    with scenarios {
-  with_server(() => {
-    (station, quinn) = (member("station", "station"), member("quinn", "quality"))
-    (ann, bo) = (member("ann", "customer"), member("bo", "customer"))
-    (older, bad) = (add_tile(station, 0, 0, "03T14:00"), add_tile(station, 0, 0, "09T14:00"))
-    good = add_tile(station, 1, 0, "09T14:00")
-    keyed = ann.with_header("idempotency-key", "k")
-    (anns, bos) = (order(keyed).text_at("id"), order(bo).text_at("id"))
-    expect withdraw(quinn, bad).status() == 200
-
-    repeat = order(keyed)
-    expect repeat.text_at("id") == anns
-    for shown in [ann.get("/manifests/{anns}"), bo.get("/manifests/{bos}"), repeat] {
-      expect tile_ids(shown) == [bad, good] and shown.int_at("withdrawn_count") == 1
-      expect shown.text_at("tiles.0.withdrawn.reason") == "blurred"
-      expect shown.json_at("tiles.1.withdrawn") == "null"
-    }
-
-    expect tile_ids(order(ann)) == [older, good]
-  })
-}
-
 // An order's reply is encoded whole, and a manifest that's asked for by its id is sent in pieces.
 test "a manifest is shown with the same bytes as its order's reply" with scenarios {
   with_server(() => {
@@ -163,21 +119,6 @@ test "a manifest is shown with the same bytes as its order's reply" with scenari
   })
 }
 
-test "a withdrawn picture doesn't come back under another label" with scenarios {
-  with_server(() => {
-    (north, south) = (member("north", "station"), member("south", "station"))
-    (ann, quinn) = (member("ann", "customer"), member("quinn", "quality"))
-    good = send_tile(north, 0, 0, "03T14:00", "3", "good").text_at("id")
-    expect send_tile(north, 0, 0, "05T14:00", "5", "striped").status() == 201
-    expect send_tile(south, 0, 0, "05T14:00", "5.01", "striped").status() == 201
-    expect withdraw(quinn, order(ann).text_at("tiles.0.id"), "striped").status() == 200
-
-    again = order(ann)
-    expect ann.get(again.text_at("tiles.0.url")).body == "good"
-    expect tile_ids(again) == [good]
-  })
-}
-
 // Sends a tile of square 0,0 that was taken at 14:00 on this day.
 fn send_image(station: TestClient, day: Int, cloud: Str, image: Str) -> Reply {
   send_tile(station, 0, 0, "{day.zero_pad(2)}T14:00", cloud, image)
@@ -192,106 +133,6 @@ fn created_id(reply: Reply) -> Text {
 fn order_square(client: TestClient) -> Reply { order(client, row_of(1), "01", "28") }
 
 fn flag_of(client: TestClient, id: Str) -> Text { client.get("/tiles/{id}").json_at("withdrawn") }
-
-test "twins are withdrawn together, and a late one is refused" with scenarios {
-  with_server(() => {
-    (station, quinn) = (member("station", "station"), member("quinn", "quality"))
-    ann = member("ann", "customer")
-    good = created_id(send_image(station, 1, "3", "good"))
-    first = created_id(send_image(station, 3, "5", "striped"))
-    with_first = order_square(ann)
-    second = created_id(send_image(station, 3, "5.01", "striped"))
-    with_second = order_square(ann)
-    expect tile_ids(with_first) == [first] and tile_ids(with_second) == [second]
-    third = created_id(send_image(station, 2, "5", "striped"))
-    neighbor = created_id(send_tile(station, 1, 0, "03T14:00", "5", "striped"))
-
-    reply = withdraw(quinn, second, "striped")
-    expect reply.status() == 200 and reply.text_at("withdrawn.reason") == "striped"
-    flag = reply.json_at("withdrawn")
-    for id in [first, second, third] { expect flag_of(ann, id) == flag }
-    for id in [good, neighbor] { expect flag_of(ann, id) == "null" }
-    for i in 0..3 {
-      expect quinn.get("/tiles?x=0&y=0").json_at("tiles.{i}.withdrawn") == flag
-    }
-
-    for i, made in [with_second, with_first] {
-      shown = ann.get("/manifests/{made.text_at("id")}")
-      expect shown.int_at("withdrawn_count") == 1 and shown.json_at("tiles.0.withdrawn") == flag
-      expect ann.get("/manifests").int_at("manifests.{i}.withdrawn_count") == 1
-    }
-
-    expect ann.get("/tiles/{first}/image").status() == 410
-    expect quinn.get("/tiles/{first}/image").body == "striped"
-    expect ann.get("/tiles/{neighbor}/image").body == "striped"
-    after = order_square(ann)
-    expect tile_ids(after) == [good]
-    expect after.json_at("window") == `{"from":"2027-02-01","to":"2027-02-01"}`
-
-    power_loss()
-    start([])
-    files = count_files_containing("striped")
-    late_path = "/tiles?x=0&y=0&taken_at=2027-02-03T14:00:01Z&cloud=4"
-    late = station.call_with_bytes("POST", late_path, "striped")
-    expect late.status() == 409 and late.text_at("error") == "withdrawn_picture"
-    expect station.get("/tiles?x=0&y=0").int_at("tiles.size") == 4
-    expect becomes_true(10s, () => count_files_containing("striped") == files)
-
-    again = send_image(station, 3, "5", "striped")
-    expect again.status() == 200 and again.text_at("id") == first
-    expect again.json_at("withdrawn") == flag
-    expect send_tile(station, 1, 0, "04T14:00", "5", "striped").status() == 201
-    reprocessed = created_id(send_image(station, 3, "5", "reprocessed"))
-    expect tile_ids(order_square(ann)) == [reprocessed]
-  })
-}
-
-test "a wrong label is corrected, and then the picture proves bad too" with scenarios {
-  with_server(() => {
-    (station, quinn) = (member("station", "station"), member("quinn", "quality"))
-    ann = member("ann", "customer")
-    wrong = created_id(send_image(station, 9, "2", "wheat"))
-    twin = created_id(send_image(station, 5, "2", "wheat"))
-    first_flag = withdraw_label(quinn, wrong, "wrong date").json_at("withdrawn")
-    made = order_square(ann)
-    expect tile_ids(made) == [twin] and made.json_at("tiles.0.withdrawn") == "null"
-    corrected = created_id(send_image(station, 6, "2", "wheat"))
-    expect tile_ids(order_square(ann)) == [corrected]
-
-    wait(1m)
-    hazy = withdraw(quinn, wrong, "haze")
-    expect hazy.status() == 200 and hazy.text_at("withdrawn.reason") == "wrong date"
-    expect hazy.json_at("withdrawn") == first_flag
-    haze = flag_of(ann, twin)
-    expect haze.contains(`"haze"`) and flag_of(ann, corrected) == haze
-    nothing = order_square(ann)
-    expect nothing.json_at("unavailable") == `[{"x":0,"y":0,"why":"withdrawn"}]`
-    expect nothing.json_at("window") == "null"
-
-    again = withdraw_label(quinn, twin)
-    expect again.status() == 200 and again.json_at("withdrawn") == haze
-    expect send_image(station, 7, "2", "wheat").status() == 409
-  })
-}
-
-test "a withdrawal that's refused takes nothing" with scenarios {
-  with_server(() => {
-    (station, quinn) = (member("station", "station"), member("quinn", "quality"))
-    twins = ["5", "5.01"].map(cloud => created_id(send_image(station, 3, cloud, "striped")))
-    (path, body) = ("/tiles/{twins[0]}/withdrawal", `{"reason":"striped","label_only":`)
-    for value in [`"yes"`, `"true"`, `1`, `null`] {
-      expect quinn.post(path, body + value + "}").status() == 400
-    }
-
-    expect withdraw(station, twins[0]).status() == 403
-    expect withdraw_label(station, twins[0]).status() == 403
-    for id in twins { expect flag_of(quinn, id) == "null" }
-    late = created_id(send_image(station, 4, "5", "striped"))
-
-    expect quinn.post(path, body + "false}").status() == 200
-    for id in twins + [late] { expect flag_of(quinn, id) != "null" }
-  })
-}
 
 test "the longest outline may be written with indentation" with scenarios {
   with_server(() => {
@@ -860,39 +701,6 @@ test "an order that races a withdrawal keeps its limit, and its reasons fit its 
   })
 }
 
-test "no twin escapes a withdrawal that races an upload, an order and a label-only withdrawal"
-    with scenarios {
-  with_server(() => {
-    (station, quinn) = (member("station", "station"), member("quinn", "quality"))
-    ann = member("ann", "customer")
-    good = created_id(send_image(station, 1, "0", "good"))
-    twins = [2, 3].map(day => created_id(send_image(station, day, "0", "striped")))
-    [ordinary, label_only, late, made] = simulate(only: [], () => {
-      tasks.map_index(4, i => match i {
-        0 => withdraw(quinn, twins[0], "striped")
-        1 => withdraw_label(quinn, twins[1])
-        2 => send_image(station, 4, "0", "striped")
-        else => order_square(ann)
-      })
-    }) else panic("there were four calls")
-
-    // Each tile still shows what its withdrawal was told.
-    flag = ordinary.json_at("withdrawn")
-    expect ordinary.text_at("withdrawn.reason") == "striped" and flag_of(ann, twins[0]) == flag
-    expect flag_of(ann, twins[1]) == label_only.json_at("withdrawn")
-    expect ann.get("/tiles/{twins[1]}/image").status() == 410
-    if late.status() == 409 {
-      expect station.get("/tiles?x=0&y=0").int_at("tiles.size") == 3
-    } else {
-      expect flag_of(ann, created_id(late)) == flag
-    }
-
-    shown = ann.get("/manifests/{made.text_at("id")}")
-    expect shown.int_at("withdrawn_count") == if tile_ids(shown) == [good] { 0 } else { 1 }
-    expect tile_ids(order_square(ann)) == [good]
-  })
-}
-
 test "however two copies of an order race, one manifest is kept" with scenarios {
   with_server(() => {
     ann = member("ann", "customer")
@@ -930,48 +738,6 @@ test "an order that races the deletion of its match gets that manifest or a new 
     } else {
       expect ann.get("/manifests/{created_id(replies[0])}").body == replies[0].body
     }
-  })
-}
-
-// This runs many times, each with a different crash, power loss or disk fault.
-test "whatever fails, what was acknowledged is kept, and a retry doesn't repeat it" with scenarios {
-  set_time_limit(5m)
-  with_server(() => {
-    (station, quinn) = (member("station", "station"), member("quinn", "quality"))
-    ann = member("ann", "customer").with_header("idempotency-key", "k")
-    bad = add_tile(station, 0, 0, "03T14:00")
-    [upload, made, withdrawal] = simulate(() => [
-      send_tile(station, 1, 0, "03T14:00", "0", "picture"),
-      order(ann),
-      withdraw(quinn, bad),
-    ])
-
-    // The server is running again now. A call that was cut off has no status.
-    if upload.end is :status(201) { expect ann.get(upload.text_at("url")).body == "picture" }
-    if made.end is :status(201) {
-      expect tile_ids(ann.get("/manifests/{made.text_at("id")}")) == tile_ids(made)
-    }
-
-    if withdrawal.end is :status(200) { expect ann.get("/tiles/{bad}/image").status() == 410 }
-
-    retry = send_tile(station, 1, 0, "03T14:00", "0", "picture")
-    expect ann.get(retry.text_at("url")).body == "picture"
-    expect station.get("/tiles?x=1&y=0").int_at("tiles.size") == 1
-    expect order(ann).status() == 201 and ann.get("/manifests").int_at("manifests.size") == 1
-  })
-}
-
-test "whatever fails, a withdrawal takes all of the twins or none" with scenarios {
-  set_time_limit(5m)
-  with_server(() => {
-    (station, quinn) = (member("station", "station"), member("quinn", "quality"))
-    twins = [1, 2, 3].map(day => created_id(send_image(station, day, "0", "striped")))
-    reply = simulate(() => withdraw(quinn, twins[1]))
-
-    flag = flag_of(quinn, twins[1])
-    if reply.end is :status(200) { expect flag != "null" }
-    for id in twins { expect flag_of(quinn, id) == flag }
-    expect send_image(station, 4, "0", "striped").status() == if flag == "null" { 201 } else { 409 }
   })
 }
 

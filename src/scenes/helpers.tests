@@ -93,3 +93,12 @@ pub fn created_id(reply: Reply) -> Text {
   expect reply.status() == 201
   reply.text_at("id")
 }
+
+pub fn tile_ids(manifest: Reply) -> List<Text> {
+  List.filled_by(manifest.int_at("tiles.size"), i => manifest.text_at("tiles.{i}.id"))
+}
+
+// A tile's `withdrawn`, as JSON.
+pub fn flag_of(client: TestClient, id: Str) -> Text {
+  client.get("/tiles/{id}").json_at("withdrawn")
+}
