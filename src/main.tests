@@ -77,48 +77,6 @@ fn tile_ids(manifest: Reply) -> List<Text> {
   List.filled_by(manifest.int_at("tiles.size"), i => manifest.text_at("tiles.{i}.id"))
 }
 
-test "a manifest has the tightest clear tiles, and names the squares that have none"
-    with scenarios {
-  with_server(() => {
-    (station, ann) = (member("station", "station"), member("ann", "customer"))
-    west = ["03T14:00", "10T14:00", "19T14:00"].map(when => add_tile(station, 0, 0, when))
-    middle = ["05T14:00", "12T14:00"].map(when => add_tile(station, 1, 0, when, "10"))
-    _ = add_tile(station, 1, 0, "19T14:00", "10.01")
-    for when in ["01T23:59", "21T00:00"] { _ = add_tile(station, 2, 0, when) }
-
-    made = order(ann)
-    expect made.status() == 201 and tile_ids(made) == [west[1], middle[1]]
-    expect made.json_at("window") == `{"from":"2027-02-10","to":"2027-02-12"}`
-    expect made.json_at("unavailable") == `[{"x":2,"y":0,"why":"no_tile"}]`
-    expect ann.get(made.text_at("tiles.1.url")).body == "picture of 1,0 at 12T14:00"
-
-    // A better tile changes new manifests only.
-    better = add_tile(station, 1, 0, "19T14:01")
-    expect tile_ids(order(ann)) == [west[2], better]
-    expect ann.get("/manifests/{made.text_at("id")}").body == made.body
-
-    nothing = order(ann, from: "06", to: "06")
-    expect nothing.json_at("window") == "null" and nothing.int_at("unavailable.size") == 3
-  })
-}
-
-// An order's reply is encoded whole, and a manifest that's asked for by its id is sent in pieces.
-test "a manifest is shown with the same bytes as its order's reply" with scenarios {
-  with_server(() => {
-    (station, quinn) = (member("station", "station"), member("quinn", "quality"))
-    ann = member("ann", "customer").with_header("idempotency-key", "k")
-    ids = List.filled_by(each(0..4), x => add_tile(station, x, 0, "03T14:00"))
-    id = created_id(order(ann))
-    if ids.last() is some(bad) { expect withdraw(quinn, bad, `"tiles":[\ñ`).status() == 200 }
-
-    (whole, shown) = (order(ann), ann.get("/manifests/{id}"))
-    expect shown.status() == 200 and shown.body == whole.body
-    for name in ["content-type", "content-length", "cache-control"] {
-      expect shown.header(name) == whole.header(name)
-    }
-  })
-}
-
 // Sends a tile of square 0,0 that was taken at 14:00 on this day.
 fn send_image(station: TestClient, day: Int, cloud: Str, image: Str) -> Reply {
   send_tile(station, 0, 0, "{day.zero_pad(2)}T14:00", cloud, image)
@@ -133,82 +91,6 @@ fn created_id(reply: Reply) -> Text {
 fn order_square(client: TestClient) -> Reply { order(client, row_of(1), "01", "28") }
 
 fn flag_of(client: TestClient, id: Str) -> Text { client.get("/tiles/{id}").json_at("withdrawn") }
-
-test "the longest outline may be written with indentation" with scenarios {
-  with_server(() => {
-    corners = List.filled_by(999, i => "{" ".repeat(100)}[0.{i.zero_pad(3)},0.{5 + i % 2}]")
-    (ann, outline) = (member("ann", "customer"), "[{corners.join(",\n")},[0.5,0]]")
-    expect ann.post("/previews", order_body(outline, "02", "20")).int_at("squares") == 1
-    made = order(ann, outline)
-    expect made.json_at("unavailable") == `[{"x":0,"y":0,"why":"no_tile"}]`
-  })
-}
-
-test "a bad order is refused, and only a customer's own manifests are shown" with scenarios {
-  with_server(() => {
-    (ann, station) = (member("ann", "customer"), member("station", "station"))
-    expect order(ann, from: "09", to: "08").text_at("error") == "bad_dates"
-    expect order(ann, "[[0,0],[1,1]]").text_at("error") == "too_few_corners"
-    expect order(ann, "[[0,0],[2,2],[2,0],[0,2]]").text_at("error") == "meets_itself"
-    expect order(ann, "[[0,0],[900,0],[0,900]]").text_at("error") == "too_many_squares"
-    expect order(ann, "[[0,0],[1000001,0],[0,1]]").status() == 400
-    expect order(station).status() == 403 and order(sign_up("stranger")).status() == 403
-    expect member("bo", "customer").get("/manifests/{order(ann).text_at("id")}").status() == 404
-  })
-}
-
-test "a customer lists their manifests with their flags, and deletes one" with scenarios {
-  with_server(() => {
-    (station, quinn) = (member("station", "station"), member("quinn", "quality"))
-    (ann, bo) = (member("ann", "customer"), member("bo", "customer"))
-    bad = add_tile(station, 0, 0, "09T14:00")
-    flagged = order(ann).text_at("id")
-    _ = withdraw(quinn, bad)
-    newer = order(ann).text_at("id")
-
-    first = ann.get("/manifests?limit=1")
-    expect first.text_at("manifests.0.id") == newer
-    expect first.int_at("manifests.0.withdrawn_count") == 0
-    second = ann.get("/manifests?limit=1&cursor={first.text_at("next")}")
-    expect second.text_at("manifests.0.id") == flagged
-    expect second.int_at("manifests.0.withdrawn_count") == 1
-    expect second.int_at("manifests.0.tile_count") == 1
-    expect second.int_at("manifests.0.unavailable_count") == 2
-
-    expect bo.get("/manifests").int_at("manifests.size") == 0
-    expect bo.delete("/manifests/{flagged}").status() == 404
-    expect ann.delete("/manifests/{flagged}").status() == 204
-    expect ann.get("/manifests/{flagged}").status() == 404
-    expect ann.get("/manifests").int_at("manifests.size") == 1
-  })
-}
-
-test "of tiles taken at one instant the last upload wins, whatever the server's clock does"
-    with scenarios {
-  with_server(() => {
-    stations = [member("north", "station"), member("south", "station")]
-    ann = member("ann", "customer")
-    for round in 0..12 {
-      if round % 2 == 1 { move_clock(-1h) }
-      if round % 3 == 2 {
-        if round < 6 { kill() } else { power_loss() }
-        start([])
-      }
-
-      // A cloudier tile wins too, so long as it's within the limit.
-      last = send_tile(stations[round % 2], 0, 0, "03T14:00", "{round % 5}", "take {round}")
-      expect last.status() == 201 and tile_ids(order(ann)) == [last.text_at("id")]
-    }
-  })
-}
-
-test "sending a tile again doesn't make it the last upload" with scenarios {
-  with_server(() => {
-    (station, ann) = (member("station", "station"), member("ann", "customer"))
-    sent = ["first", "second", "first"].map(it => send_tile(station, 0, 0, "03T14:00", "0", it))
-    expect tile_ids(order(ann)) == [sent[1].text_at("id")]
-  })
-}
 
 test "a repeated order gets 404 if its manifest has been deleted" with scenarios {
   with_server(() => {
@@ -268,28 +150,6 @@ fn reasons(manifest: Reply) -> Text {
       "{manifest.int_at("unavailable.{i}.x")} {manifest.text_at("unavailable.{i}.why")}"
     })
     .join(", ")
-}
-
-test "an unavailable square says why, and that never changes" with scenarios {
-  with_server(() => {
-    (station, quinn) = (member("station", "station"), member("quinn", "quality"))
-    ann = member("ann", "customer")
-    (clear, cloudy) =
-      (add_2026_tile(station, 0, "11-05", "10"), add_2026_tile(station, 1, "11-05", "10.01"))
-    expect withdraw(quinn, add_2026_tile(station, 1, "11-05")).status() == 200
-    expect withdraw_label(quinn, add_2026_tile(station, 2, "11-05", "40")).status() == 200
-    _ = add_2026_tile(station, 3, "10-31")
-    made = order_field(ann)
-    expect tile_ids(made) == [clear] and reasons(made) == "1 too_cloudy, 2 withdrawn, 3 no_tile"
-
-    late = add_2026_tile(station, 3, "11-05")
-    expect withdraw(quinn, cloudy).status() == 200
-    kill()
-    start([])
-    expect ann.get("/manifests/{made.text_at("id")}").body == made.body
-    again = order_field(ann)
-    expect tile_ids(again) == [clear, late] and reasons(again) == "1 withdrawn, 2 withdrawn"
-  })
 }
 
 // Returns the ids, in this order.
@@ -660,24 +520,6 @@ test "twenty copies of an order at once make one manifest" with scenarios {
     expect replies.count(it => it.status() == 201) == 1
     expect replies.count(it => it.status() == 200) == 19
     expect replies.all(it => it.body == replies[0].body) and manifest_count(ann) == 1
-  })
-}
-
-// With `only: []` there are no faults, and just the order of the server's tasks changes.
-test "an order that races a withdrawal either avoids the tile or flags it" with scenarios {
-  with_server(() => {
-    (station, quinn) = (member("station", "station"), member("quinn", "quality"))
-    customers = [member("ann", "customer"), member("bo", "customer")]
-    (older, bad) = (add_tile(station, 0, 0, "03T14:00"), add_tile(station, 0, 0, "09T14:00"))
-    replies = simulate(only: [], () => {
-      tasks.map_index(3, i => if i < 2 { order(customers[i]) } else { withdraw(quinn, bad) })
-    })
-
-    for i, customer in customers {
-      shown = customer.get("/manifests/{replies[i].text_at("id")}")
-      is_flagged = shown.int_at("withdrawn_count") == 1
-      expect tile_ids(shown) == [if is_flagged { bad } else { older }]
-    }
   })
 }
 

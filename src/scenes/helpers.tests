@@ -102,3 +102,15 @@ pub fn tile_ids(manifest: Reply) -> List<Text> {
 pub fn flag_of(client: TestClient, id: Str) -> Text {
   client.get("/tiles/{id}").json_at("withdrawn")
 }
+
+// Each unavailable square's x and reason, as in "1 too_cloudy, 3 no_tile".
+pub fn reasons(manifest: Reply) -> Text {
+  List
+    .filled_by(manifest.int_at("unavailable.size"), i => {
+      "{manifest.int_at("unavailable.{i}.x")} {manifest.text_at("unavailable.{i}.why")}"
+    })
+    .join(", ")
+}
+
+// A `window`, as JSON.
+pub fn dates(from: Str, to: Str) -> Text { json.object().put("from", from).put("to", to).finish() }
