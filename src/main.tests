@@ -159,144 +159,8 @@ fn add_scattered_tiles(station: TestClient) -> List<Text> {
   )
 }
 
-test "a limit trades squares for closer dates" with scenarios {
-  with_server(() => {
-    ann = member("ann", "customer")
-    ids = add_scattered_tiles(member("station", "station"))
-    for limit in ["1", "2"] {
-      made = order_within(ann, limit)
-      expect made.json_at("max_days") == limit and tile_ids(made) == [ids[3], ids[4]]
-      expect made.json_at("window") == dates_in_2026("11-12", "11-12")
-      expect reasons(made) == "0 outside_window, 3 outside_window"
-    }
-
-    for limit in ["3", "15"] {
-      made = order_within(ann, limit)
-      expect made.json_at("max_days") == limit and tile_ids(made) == [ids[1], ids[3], ids[4]]
-      expect made.json_at("window") == dates_in_2026("11-10", "11-12")
-      expect reasons(made) == "3 outside_window"
-    }
-
-    for limit in ["16", "60", "null", "left out"] {
-      made = if limit == "left out" { order_field(ann) } else { order_within(ann, limit) }
-      expect made.json_at("max_days") == limit.replace("left out", "null")
-      expect made.json_at("window") == dates_in_2026("11-10", "11-25")
-      expect tile_ids(made) == [ids[1], ids[3], ids[4], ids[5]] and reasons(made) == ""
-    }
-  })
-}
-
-test "a withdrawal moves the window of a new order, and only flags an old one" with scenarios {
-  with_server(() => {
-    (ann, quinn) = (member("ann", "customer"), member("quinn", "quality"))
-    ids = add_scattered_tiles(member("station", "station"))
-    made = order_within(ann, "3")
-    flagged = withdraw(quinn, ids[4]).body
-    expect ann.get("/manifests/{made.text_at("id")}").body
-      == made.body
-        .replace(made.json_at("tiles.2"), flagged)
-        .replace(`"withdrawn_count":0`, `"withdrawn_count":1`)
-
-    again = order_within(ann, "3")
-    expect again.json_at("window") == dates_in_2026("11-03", "11-03")
-    expect tile_ids(again) == [ids[0], ids[2]] and reasons(again) == "2 withdrawn, 3 outside_window"
-    expect preview_field(ann).body
-      == preview_of([(1, "11-03", "11-03", 2), (16, "11-10", "11-25", 3)])
-  })
-}
-
-test "a limit counts UTC dates, and the span within them is the shortest" with scenarios {
-  with_server(() => {
-    (station, ann) = (member("station", "station"), member("ann", "customer"))
-    (before, after) =
-      (add_2026_tile(station, 0, "11-03T23:59:59"), add_2026_tile(station, 1, "11-04T00:00:00"))
-    one_day = order_within(ann, "1")
-    expect one_day.json_at("window") == dates_in_2026("11-04", "11-04")
-    expect reasons(one_day) == "0 outside_window, 2 no_tile, 3 no_tile"
-    expect tile_ids(order_within(ann, "2")) == [before, after]
-
-    ids = [(0, "11-02T10:00:00"), (0, "11-02T14:00:00"), (1, "11-02T10:00:05"), (2, "11-20")].map(
-      ((x, when)) => add_2026_tile(station, x, when)
-    )
-    made = order_within(ann, "2")
-    expect made.json_at("window") == dates_in_2026("11-02", "11-02")
-    expect tile_ids(made) == [ids[0], ids[2]] and reasons(made) == "2 outside_window, 3 no_tile"
-  })
-}
-
-test "a limit is 1 to 60, and needs no tiles" with scenarios {
-  with_server(() => {
-    ann = member("ann", "customer")
-    for limit in ["0", "61", "-1", "1.5", "1e30", `"3"`] {
-      expect order_within(ann, limit).status() == 400
-    }
-
-    expect ann.get("/manifests").int_at("manifests.size") == 0
-    nothing = order_within(ann, "1")
-    expect nothing.json_at("window") == "null"
-    expect reasons(nothing) == "0 no_tile, 1 no_tile, 2 no_tile, 3 no_tile"
-  })
-}
-
 fn scattered_preview() -> Text {
   preview_of([(1, "11-12", "11-12", 2), (3, "11-10", "11-12", 3), (16, "11-10", "11-25", 4)])
-}
-
-test "a preview shows the trade, and saves nothing" with scenarios {
-  with_server(() => {
-    ann = member("ann", "customer")
-    expect preview_field(ann).body == `{"squares":4,"choices":[]}`
-    _ = add_scattered_tiles(member("station", "station"))
-    expect order_field(ann).status() == 201
-    listed = ann.get("/manifests").body
-
-    scenarios.set_disk_fault(:full, optional: true)  // It should never reach the disk.
-    shown = preview_field(ann)
-    expect shown.status() == 200 and shown.body == scattered_preview()
-    expect ann.get("/manifests").body == listed
-  })
-}
-
-test "a preview's last choice may be wider than any limit" with scenarios {
-  with_server(() => {
-    (station, ann) = (member("station", "station"), member("ann", "customer"))
-    for x, when in ["08-01", "09-29", "11-30"] { _ = add_2026_tile(station, x, when) }
-    expect preview_field(ann, from: "08-01").body == preview_of([
-      (1, "11-30", "11-30", 1),
-      (60, "08-01", "09-29", 2),
-      (122, "08-01", "11-30", 3),
-    ])
-    expect order_within(ann, "59", "08-01").json_at("window") == dates_in_2026("11-30", "11-30")
-    expect order_within(ann, "60", "08-01").json_at("window") == dates_in_2026("08-01", "09-29")
-    expect order_within(ann, "null", "08-01").json_at("window") == dates_in_2026("08-01", "11-30")
-  })
-}
-
-test "a preview is for customers, has no limit, and is refused as its order would be"
-    with scenarios {
-  with_server(() => {
-    ann = member("ann", "customer")
-    for limit in ["3", "null"] {
-      expect ann.post("/previews", with_limit(field_body(), limit)).status() == 400
-    }
-
-    for (body, code) in [
-      (order_body("[[0,0],[1,1],[1,0],[0,1]]", "02", "20"), "meets_itself"),
-      (order_body("[[0,0],[1,1]]", "02", "20"), "too_few_corners"),
-      (order_body("[[0,0],[900,0],[0,900]]", "02", "20"), "too_many_squares"),
-      (order_body(strip, "09", "08"), "bad_dates"),
-    ] {
-      refused = ann.post("/previews", body)
-      expect refused.status() == 400 and refused.text_at("error") == code
-    }
-
-    expect ann.post("/previews", field_body().replace(":10}", ":100.01}")).status() == 400
-    for client in [member("station", "station"), member("quinn", "quality"), sign_up("stranger")] {
-      expect preview_field(client).status() == 403
-    }
-
-    expect preview_field(anonymous()).status() == 401
-  })
 }
 
 test "an order past the quota is refused, until a manifest is deleted" with scenarios {
@@ -520,26 +384,6 @@ test "twenty copies of an order at once make one manifest" with scenarios {
     expect replies.count(it => it.status() == 201) == 1
     expect replies.count(it => it.status() == 200) == 19
     expect replies.all(it => it.body == replies[0].body) and manifest_count(ann) == 1
-  })
-}
-
-test "an order that races a withdrawal keeps its limit, and its reasons fit its tiles"
-    with scenarios {
-  with_server(() => {
-    (ann, quinn) = (member("ann", "customer"), member("quinn", "quality"))
-    ids = add_scattered_tiles(member("station", "station"))
-    replies = simulate(only: [], () => {
-      tasks.map_index(2, i => if i == 0 { order_within(ann, "3") } else { withdraw(quinn, ids[4]) })
-    })
-
-    shown = ann.get("/manifests/{replies[0].text_at("id")}")
-    expect shown.int_at("max_days") == 3
-    if shown.int_at("withdrawn_count") == 1 {
-      expect tile_ids(shown) == [ids[1], ids[3], ids[4]] and reasons(shown) == "3 outside_window"
-    } else {
-      expect tile_ids(shown) == [ids[0], ids[2]]
-      expect reasons(shown) == "2 withdrawn, 3 outside_window"
-    }
   })
 }
 

@@ -114,3 +114,28 @@ pub fn reasons(manifest: Reply) -> Text {
 
 // A `window`, as JSON.
 pub fn dates(from: Str, to: Str) -> Text { json.object().put("from", from).put("to", to).finish() }
+
+// The reply to a preview of `row_of(4)`. Each choice is its days, its two dates and its tiles.
+pub fn preview_of(choices: [(Int, Str, Str, Int)]) -> Text {
+  written = choices.map(((days, from, to, tiles)) => {
+    "\{\"days\":{days},\"window\":{dates(from, to)},\"tile_count\":{tiles}}"
+  })
+
+  "\{\"squares\":4,\"choices\":[{written.join(",")}]}"
+}
+
+// Tiles for `row_of(4)` that no narrow window covers. Returns their ids, in this order.
+pub fn add_scattered_tiles(station: TestClient) -> List<Text> {
+  [(0, "03"), (0, "10"), (1, "03"), (1, "12"), (2, "12"), (3, "25")].map(
+    ((x, day)) => created_id(upload(station, x, 0, "2026-11-{day}"))
+  )
+}
+
+// The preview of those tiles.
+pub fn scattered_preview() -> Text {
+  preview_of([
+    (1, "2026-11-12", "2026-11-12", 2),
+    (3, "2026-11-10", "2026-11-12", 3),
+    (16, "2026-11-10", "2026-11-25", 4),
+  ])
+}
