@@ -2,7 +2,6 @@
 // 2027-03-01.
 import codec
 import json
-import runtime
 import tasks
 import server/access_test { Customer }
 import server/request_search
@@ -92,18 +91,6 @@ fn order_square(client: TestClient) -> Reply { order(client, row_of(1), "01", "2
 
 fn flag_of(client: TestClient, id: Str) -> Text { client.get("/tiles/{id}").json_at("withdrawn") }
 
-test "a repeated order gets 404 if its manifest has been deleted" with scenarios {
-  with_server(() => {
-    ann = member("ann", "customer")
-    keyed = ann.with_header("idempotency-key", "k")
-    id = order(keyed).text_at("id")
-    expect order(keyed, to: "21").text_at("error") == "key_reused"
-    expect ann.delete("/manifests/{id}").status() == 204
-    expect order(keyed).status() == 404
-    expect ann.get("/manifests").int_at("manifests.size") == 0
-  })
-}
-
 // A row of squares, which counts toward the quota along with its 4 corners.
 fn row_of(squares: Int) -> Text { "[[0,0],[{squares},0],[{squares},1],[0,1]]" }
 
@@ -163,24 +150,6 @@ fn scattered_preview() -> Text {
   preview_of([(1, "11-12", "11-12", 2), (3, "11-10", "11-12", 3), (16, "11-10", "11-25", 4)])
 }
 
-test "an order past the quota is refused, until a manifest is deleted" with scenarios {
-  set_time_limit(5m)
-  with_server(() => {
-    (ann, bo) = (member("ann", "customer"), member("bo", "customer"))
-    for y in 1..=99 {
-      expect order(ann, "[[0,{y}],[9996,{y}],[9996,{y + 1}],[0,{y + 1}]]").status() == 201
-    }
-
-    refused = order(ann, row_of(9_997))
-    expect refused.status() == 409 and refused.text_at("message").contains("delete some")
-    last = order(ann, row_of(9_996)).text_at("id")
-    expect order(ann).status() == 409 and order(bo).status() == 201
-    _ = add_scattered_tiles(member("station", "station"))
-    expect preview_field(ann).body == scattered_preview()
-    expect ann.delete("/manifests/{last}").status() == 204 and order(ann).status() == 201
-  })
-}
-
 const the_outline = "[[0,0],[3,0],[3,1],[0,1]]"
 
 const the_order =
@@ -209,222 +178,6 @@ fn manifest_count(client: TestClient) -> Int {
 
 fn delete_manifest(client: TestClient, id: Str) {
   expect client.delete("/manifests/{id}").status() == 204
-}
-
-test "an order that's sent again gets 200 and its first manifest" with scenarios {
-  with_server(() => {
-    (station, ann) = (member("station", "station"), member("ann", "customer"))
-    ids = add_two_tiles(station)
-    first = send_order(ann)
-    expect tile_ids(first) == ids and reasons(first) == "2 no_tile"
-    expect first.json_at("window") == dates_in_2026("11-03", "11-05")
-    expect ann.get("/manifests/{created_id(first)}").body == first.body
-
-    wait(1m)
-    expect_match(send_order(ann), first)
-    for body in [
-      with_cloud(the_order, "10.00"),
-      the_order.replace("[3,0]", "[3.0,0.0]"),
-      the_order.replace("[0,0]", "[-0.0,0]"),
-      with_limit(the_order, "null"),
-    ] {
-      expect_match(send_order(ann, body), first)
-    }
-
-    elsewhere = "/tiles?x=50&y=50&taken_at=2026-11-04T14:00:00Z&cloud=2"
-    expect station.call_with_bytes("POST", elsewhere, "picture").status() == 201
-    kill()
-    start([])
-    expect_match(send_order(ann), first)
-    expect manifest_count(ann) == 1
-  })
-}
-
-test "an order that differs in any way has its own manifest" with scenarios {
-  with_server(() => {
-    ann = member("ann", "customer")
-    ids = add_two_tiles(member("station", "station"))
-    bodies: List<Text> = [
-      the_order,
-      with_cloud(the_order, "10.01"),
-      the_order.replace("11-01", "11-02"),
-      the_order.replace("11-30", "11-29"),
-      with_limit(the_order, "3"),
-      the_order.replace(the_outline, "[[3,0],[3,1],[0,1],[0,0]]"),
-      the_order.replace(the_outline, "[[0,0],[3,0],[3,1],[0,1],[0,0]]"),
-    ]
-
-    made = bodies.map(body => send_order(ann, body))
-    expect Set.of(made.map(it => created_id(it))).size == 7 and made.all(it => tile_ids(it) == ids)
-    for i, body in bodies { expect_match(send_order(ann, body), made[i]) }
-    expect manifest_count(ann) == 7
-  })
-}
-
-test "an order matches neither someone else's manifest nor a deleted one" with scenarios {
-  with_server(() => {
-    (ann, bob) = (member("ann", "customer"), member("bob", "customer"))
-    _ = add_two_tiles(member("station", "station"))
-    (anns, bobs) = (created_id(send_order(ann)), send_order(bob))
-    delete_manifest(ann, anns)
-    expect Set.of([anns, created_id(bobs), created_id(send_order(ann))]).size == 3
-    expect_match(send_order(bob), bobs)
-    expect log_in("boss").put("/members/bob/role", `{"role":null}`).status() == 204
-    expect send_order(bob).status() == 403
-  })
-}
-
-test "a new key is matched, and a repeat gets its first status" with scenarios {
-  with_server(() => {
-    ann = member("ann", "customer")
-    _ = add_two_tiles(member("station", "station"))
-    (a, b) = (ann.with_header("idempotency-key", "a"), ann.with_header("idempotency-key", "b"))
-    first = send_order(a)
-    expect_match(send_order(b), first)
-    expect created_id(send_order(a)) == created_id(first)
-    expect_match(send_order(b), first)
-
-    power_loss()
-    start([])
-    delete_manifest(ann, created_id(first))
-    expect send_order(a).status() == 404 and send_order(b).status() == 404
-    expect send_order(ann).status() == 201
-    expect send_order(a).status() == 404 and send_order(b).status() == 404
-  })
-}
-
-test "a match gets 200 when the quota is full" with scenarios {
-  set_time_limit(5m)
-  with_server(() => {
-    ann = member("ann", "customer")
-    _ = add_two_tiles(member("station", "station"))
-    largest = the_order.replace(the_outline, "[[0,0],[100,0],[100,100],[0,100]]")
-    ids = List.filled_by(99, i => created_id(send_order(ann, with_cloud(largest, "{i + 1}"))))
-    expect send_order(ann, with_cloud(largest, "100")).status() == 409
-    expect_match(send_order(ann, with_cloud(largest, "7")), ann.get("/manifests/{ids[6]}"))
-    expect manifest_count(ann) == 99
-  })
-}
-
-// A shortage puts memory past even the room that's kept for withdrawals.
-test "with no room, what would add something gets 507 and saves nothing" with scenarios {
-  with_server(() => {
-    (station, quinn) = (member("station", "station"), member("quinn", "quality"))
-    ann = member("ann", "customer")
-    ids = add_two_tiles(station)
-    (old_key, new_key) = ("earlier", "later")
-    made = send_order(ann.with_header("idempotency-key", old_key))
-    bad = add_tile(station, 9, 9, "03T14:00")
-    expect withdraw(quinn, bad).status() == 200
-    picture = "picture of 9,9 at 03T14:00"
-
-    runtime.simulate_memory_shortage(true)
-    for refused in [
-      send_tile(station, 9, 9, "04T14:00", "0", "another picture"),
-      send_tile(station.with_header("idempotency-key", new_key), 9, 9, "03T14:00", "0", picture),
-      send_order(ann, with_cloud(the_order, "11")),
-      send_order(ann.with_header("idempotency-key", new_key)),
-      withdraw(quinn, ids[0]),
-      withdraw_label(quinn, ids[0]),
-      anonymous().post("/join", "name=bo&password=bo+password", :form),
-    ] {
-      expect refused.status() == 507
-      expect refused.body == `{"error":"memory","message":"there's no room to save it"}`
-    }
-
-    expect send_tile(station, 9, 9, "03T14:00", "0", picture).status() == 200
-    expect withdraw(quinn.with_header("idempotency-key", new_key), bad).status() == 200
-    expect_match(send_order(ann), made)
-    expect created_id(send_order(ann.with_header("idempotency-key", old_key))) == created_id(made)
-    expect manifest_count(ann) == 1 and station.get("/tiles?x=9&y=9").int_at("tiles.size") == 1
-
-    runtime.simulate_memory_shortage(false)
-    expect send_order(ann, with_cloud(the_order, "11")).status() == 201
-  })
-}
-
-test "an order gets a new manifest just when the archive changes its answer" with scenarios {
-  with_server(() => {
-    (station, quinn) = (member("station", "station"), member("quinn", "quality"))
-    ann = member("ann", "customer")
-    ids = add_two_tiles(station)
-    first = send_order(ann)
-    _ = add_2026_tile(station, 0, "11-01")
-    _ = add_2026_tile(station, 0, "11-05", "50")
-    expect_match(send_order(ann), first)
-
-    _ = add_2026_tile(station, 2, "11-04", "50")
-    new_reason = send_order(ann)
-    expect new_reason.status() == 201 and reasons(new_reason) == "2 too_cloudy"
-    keyed = ann.with_header("idempotency-key", "k")
-    closer = add_2026_tile(station, 0, "11-04")
-    narrower = send_order(ann)
-    expect narrower.status() == 201 and tile_ids(narrower) == [closer, ids[1]]
-    expect_match(send_order(keyed), narrower)
-
-    // The answer goes back to an older manifest's. Only a repeat under a key gets the flagged one.
-    expect withdraw(quinn, closer).status() == 200
-    expect_match(send_order(ann), new_reason)
-    flagged = ann.get("/manifests/{narrower.text_at("id")}")
-    expect flagged.int_at("withdrawn_count") == 1
-    expect_match(send_order(keyed), flagged)
-
-    expect withdraw(quinn, ids[1]).status() == 200
-    without = send_order(ann)
-    expect without.status() == 201 and tile_ids(without) == [ids[0]]
-    expect manifest_count(ann) == 4
-  })
-}
-
-test "twenty copies of an order at once make one manifest" with scenarios {
-  with_server(() => {
-    ann = member("ann", "customer")
-    _ = add_two_tiles(member("station", "station"))
-    replies = tasks.map_index(20, 20, _ => send_order(ann))
-    expect replies.count(it => it.status() == 201) == 1
-    expect replies.count(it => it.status() == 200) == 19
-    expect replies.all(it => it.body == replies[0].body) and manifest_count(ann) == 1
-  })
-}
-
-test "however two copies of an order race, one manifest is kept" with scenarios {
-  with_server(() => {
-    ann = member("ann", "customer")
-    clients = [ann, ann.with_header("idempotency-key", "k")]
-    replies = simulate(only: [], () => tasks.map_index(2, i => send_order(clients[i])))
-    expect replies.map(it => it.status()).sorted() == [200, 201]
-    expect replies[0].body == replies[1].body and manifest_count(ann) == 1
-  })
-}
-
-test "an order that races the deletion of its match gets that manifest or a new one"
-    with scenarios {
-  with_server(() => {
-    ann = member("ann", "customer")
-    first = send_order(ann)
-    path = "/manifests/{created_id(first)}"
-    (client, delay) = (each(ann, ann.with_header("idempotency-key", "k")), each(10ms, 30ms))
-
-    // Another write holds up the disk, so that the order and the deletion are saved together.
-    scenarios.set_disk_fault(:slow(100ms))
-    replies = simulate(only: [], () => {
-      tasks.map_index(3, i => {
-        wait([delay, 20ms, 0ms][i])
-        match i {
-          0 => send_order(client)
-          1 => ann.delete(path)
-          else => order(ann)
-        }
-      })
-    })
-
-    expect replies[1].status() == 204
-    if manifest_count(ann) == 1 {
-      expect_match(replies[0], first)
-    } else {
-      expect ann.get("/manifests/{created_id(replies[0])}").body == replies[0].body
-    }
-  })
 }
 
 test "nobody else can tell that Ann has a manifest" with scenarios {

@@ -139,3 +139,21 @@ pub fn scattered_preview() -> Text {
     (16, "2026-11-10", "2026-11-25", 4),
   ])
 }
+
+// Tiles for two of the squares of `row_of(3)`. Returns their ids.
+pub fn add_two_tiles(station: TestClient) -> List<Text> {
+  [created_id(upload(station, 0, 0, "2026-11-03")), created_id(upload(station, 1, 0, "2026-11-05"))]
+}
+
+// The order got 200, and the manifest that an earlier reply showed.
+pub fn expect_match(reply: Reply, earlier: Reply) {
+  expect reply.status() == 200 and reply.body == earlier.body
+}
+
+pub fn manifest_count(client: TestClient) -> Int {
+  client.get("/manifests?limit=200").int_at("manifests.size")
+}
+
+pub fn delete_manifest(client: TestClient, id: Str) {
+  expect client.delete("/manifests/{id}").status() == 204
+}
