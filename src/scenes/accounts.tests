@@ -2,8 +2,8 @@
 import json
 import server/scenarios { anonymous, as_user, start, stored_rows, wait }
 import ./helpers {
-  created_id, give_role, log_in, member, order, sign_up, strip, upload, with_key, with_server,
-  withdraw,
+  created_id, give_role, log_in, member, order, row_of, sign_up, strip, upload, with_key,
+  with_server, withdraw,
 }
 
 with scenarios
@@ -20,6 +20,22 @@ test "only an admin gives a role, and only a known one to a known member" {
     expect ann.get("/me").text_at("role") == "quality"
     expect give_role(boss, "ann", none).status() == 204
     expect ann.get("/me").json_at("role") == "null"
+  })
+}
+
+test "an admin has no role, and can be replaced" {
+  with_server(() => {
+    (station, ann) = (member("station", "station"), member("ann", "customer"))
+    id = created_id(upload(station, 0, 0, "2026-11-03", image: "wheat"))
+    boss = log_in("boss")
+    for refused in [boss.get("/tiles/{id}"), order(boss, row_of(1))] {
+      expect refused.status() == 403 and refused.text_at("error") == "no_role"
+    }
+
+    expect log_in("boss").delete("/me").status() == 204
+    start(["ADMIN_NAME=chief", "ADMIN_PASSWORD=chief password"])
+    expect give_role(log_in("chief"), "ann", "quality").status() == 204
+    expect ann.get("/me").text_at("role") == "quality"
   })
 }
 

@@ -1,6 +1,8 @@
 // Showing, listing and deleting a customer's manifests.
 import server/scenarios
-import ./helpers { created_id, member, order, strip, upload, with_key, with_server, withdraw }
+import ./helpers {
+  created_id, member, order, row_of, strip, upload, with_key, with_server, withdraw,
+}
 
 with scenarios
 
@@ -44,5 +46,29 @@ test "a customer lists their manifests with their flags, and deletes one" {
     expect ann.delete("/manifests/{flagged}").status() == 204
     expect ann.get("/manifests/{flagged}").status() == 404
     expect ann.get("/manifests").int_at("manifests.size") == 1
+  })
+}
+
+test "a page of manifests or of tiles has 1 to 200, and an unknown cursor gets the first" {
+  with_server(() => {
+    (station, quinn) = (member("station", "station"), member("quinn", "quality"))
+    ann = member("ann", "customer")
+    for image in ["1", "2"] {
+      expect upload(station, 0, 0, "2026-11-03", image: image).status() == 201
+      expect order(ann, row_of(1)).status() == 201
+    }
+
+    for (client, path, items) in [
+      (ann, "/manifests?", "manifests"),
+      (quinn, "/tiles?x=0&y=0&", "tiles"),
+    ] {
+      for limit in [0, 201] { expect client.get("{path}limit={limit}").status() == 400 }
+      for (limit, size) in [(1, 1), (200, 2)] {
+        page = client.get("{path}limit={limit}")
+        expect page.status() == 200 and page.int_at("{items}.size") == size
+      }
+
+      expect client.get("{path}limit=1&cursor=nonsense").body == client.get("{path}limit=1").body
+    }
   })
 }

@@ -2,8 +2,8 @@
 import tasks
 import server/scenarios
 import ./helpers {
-  add_scattered_tiles, created_id, dates, member, order, preview, preview_of, reasons, row_of,
-  tile_ids, upload, with_server, withdraw,
+  add_scattered_tiles, created_id, dates, expect_match, member, order, preview, preview_of, reasons,
+  row_of, tile_ids, upload, with_server, withdraw,
 }
 
 with scenarios
@@ -70,6 +70,16 @@ test "a limit is 1 to 60, and needs no tiles" {
     nothing = order(ann, row_of(4, max_days: "1"))
     expect nothing.json_at("window") == "null"
     expect reasons(nothing) == "0 no_tile, 1 no_tile, 2 no_tile, 3 no_tile"
+  })
+}
+
+test "a limit may be written as 3.0, but not with an exponent" {
+  with_server(() => {
+    ann = member("ann", "customer")
+    made = order(ann, row_of(1, max_days: "3.0"))
+    expect made.status() == 201 and made.json_at("max_days") == "3"
+    expect_match(order(ann, row_of(1, max_days: "3")), made)
+    expect order(ann, row_of(1, max_days: "3e0")).status() == 400
   })
 }
 

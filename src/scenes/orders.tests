@@ -135,3 +135,12 @@ test "the longest outline may be written with indentation" {
     expect made.json_at("unavailable") == `[{"x":0,"y":0,"why":"no_tile"}]`
   })
 }
+
+test "a corner that repeats is kept, and doesn't count toward the 1,000" {
+  with_server(() => {
+    outline = "[{"[0,0],".repeat(1_200)}[1,0],[1,1],[0,1]]"
+    made = order(member("ann", "customer"), Order { outline })
+    expect made.status() == 201 and made.int_at("outline.size") == 1_203
+    expect tile_ids(made) == [] and made.json_at("unavailable") == `[{"x":0,"y":0,"why":"no_tile"}]`
+  })
+}

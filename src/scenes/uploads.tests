@@ -3,7 +3,9 @@ import codec
 import sha256
 import tasks
 import server/scenarios { checkpoint, kill, start }
-import ./helpers { created_id, give_role, log_in, member, sign_up, upload, with_server }
+import ./helpers {
+  created_id, give_role, log_in, member, sign_up, upload, with_key, with_server, withdraw,
+}
 
 with scenarios
 
@@ -49,6 +51,24 @@ test "when two stations send the same tile at once, one copy is kept" {
     expect replies.map(it => it.status()).sorted() == [200, 201]
     expect stations[0].get("/tiles?x=0&y=0").int_at("tiles.size") == 1
     expect stations[0].get(replies[1].text_at("url")).body == "picture"
+  })
+}
+
+test "an upload that's repeated under its key gets its first reply, whatever has happened since" {
+  with_server(() => {
+    (station, quinn) = (member("station", "station"), member("quinn", "quality"))
+    keyed = with_key(station, "k")
+    first = upload(keyed, 0, 0, "2026-11-03", image: "wheat")
+    expect first.status() == 201 and first.json_at("withdrawn") == "null"
+
+    expect withdraw(quinn, first.text_at("id"), "striped").status() == 200
+    unkeyed = upload(station, 0, 0, "2026-11-03", image: "wheat")
+    expect unkeyed.status() == 200 and unkeyed.text_at("withdrawn.reason") == "striped"
+
+    expect give_role(log_in("boss"), "station", none).status() == 204
+    repeat = upload(keyed, 0, 0, "2026-11-03", image: "wheat")
+    expect repeat.status() == 201 and repeat.body == first.body
+    expect upload(station, 0, 0, "2026-11-03", image: "wheat").status() == 403
   })
 }
 

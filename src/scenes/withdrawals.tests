@@ -50,6 +50,19 @@ test "a withdrawal that's refused takes nothing" {
   })
 }
 
+test "a reason may have 500 bytes, and no more" {
+  with_server(() => {
+    (station, quinn) = (member("station", "station"), member("quinn", "quality"))
+    ann = member("ann", "customer")
+    id = created_id(upload(station, 0, 0, "2026-11-03", image: "wheat"))
+    longest = "ñ".repeat(250)
+    expect withdraw(quinn, id, "{longest}.").status() == 400
+    expect ann.get("/tiles/{id}/image").body == "wheat"
+    expect withdraw(quinn, id, longest).status() == 200
+    expect ann.get("/tiles/{id}").text_at("withdrawn.reason") == longest
+  })
+}
+
 test "a withdrawn tile is flagged in every manifest that used it, and isn't used again" {
   with_server(() => {
     (station, quinn) = (member("station", "station"), member("quinn", "quality"))
