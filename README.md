@@ -254,18 +254,18 @@ sign-up. That 20,000 withdrawals fit in that, and requests in what's left, is on
 The whole server is also compared with a plain list of tiles, over generated uploads, withdrawals,
 orders, deletions, previews and power losses.
 
-test/run.stet runs the largest image, field and outline through the built server. test/full_archive.stet
-and test/full_of_manifests.stet fill its memory, and test/long_reads.stet lists a full quota with too
+test/largest_inputs.stet runs the largest image, field and outline through the built server. test/revoking_when_full.stet
+and test/all_room_used_by_manifests.stet fill its memory, and test/long_reads.stet lists a full quota with too
 little. test/crowded_square.stet times 40,000 uploads to one square, and the three test/upgrade scripts
 start on older servers' data. The gate leaves out the scripts in slow/, which take minutes each, and up
 to 5 GB of disk. Each says at its top what it tries.
 ```sh
 stet build
 export PROGRAM=$PWD/tmp/main PORT=8099 URL=http://127.0.0.1:8099
-for script in busy_station filling two_bad_passes overfull largest_order; do
+for script in busy_station orders_as_archive_fills two_bad_passes upgrade_from_before_room largest_order; do
   DATA=$(mktemp -d) stet run slow/$script.stet
 done
 for filling in whole_passes scattered_dates one_square keyed_uploads; do
-  DATA=$(mktemp -d) FILLING=$filling stet run slow/any_filling.stet
+  DATA=$(mktemp -d) FILLING=$filling stet run slow/all_room_used_by_tiles.stet
 done
 ```

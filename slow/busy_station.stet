@@ -1,8 +1,8 @@
 // One station uploads over 100,000 tiles in a day, each under an idempotency key of its own.
 import tasks
 import web
-import /test/api { check, Tile }
-import /test/passes {
+import /test/helpers/api { check, Tile }
+import /test/helpers/passes {
   date_of, expecting, pass_size, send_tile, sign_up_people, start_with_memory, stop,
 }
 

@@ -3,7 +3,7 @@
 import exec
 import tasks
 import web
-import /test/api {
+import /test/helpers/api {
   check, member, order, order_body, order_within, preview, signed_in, start, upload,
 }
 

@@ -1,7 +1,7 @@
 // Fills the least memory that's supported with passes. Then it orders, reads, and withdraws two of
 // the passes.
-import /test/api { check, signed_in }
-import /test/passes {
+import /test/helpers/api { check, signed_in }
+import /test/helpers/passes {
   call, check_preview, expecting, listed, ordered, pass_size, People, send_order, shown,
   sign_up_people, start_with_memory, stop, terms, upload_pass, withdrawal,
 }

@@ -3,7 +3,7 @@ import exec
 import json { Json }
 import tasks
 import web
-import ./api { check, member, signed_in, start, Tile, upload_at }
+import ./helpers/api { check, member, signed_in, start, Tile, upload_at }
 
 data TilePage is Json { tiles: List<Tile>, next: Text? }
 

@@ -1,7 +1,7 @@
 // Once 70% of memory is in use, the library stops a read at its route's CPU limit, however idle the
 // server is. This gets there by a restart with too little, and tries the longest list.
-import ./api { check }
-import ./passes {
+import ./helpers/api { check }
+import ./helpers/passes {
   call, expecting, listed, ordered, sign_up_people, start_with_memory, stop, terms, upload_pass,
   withdrawal,
 }

@@ -1,7 +1,7 @@
 // An older server filled 200M with about 21 passes. This makes the same data with more memory,
 // starts on it with 200M, and then with what README.md asks for on an upgrade.
-import /test/api { check }
-import /test/passes {
+import /test/helpers/api { check }
+import /test/helpers/passes {
   call, check_preview, expecting, listed, ordered, pass_size, shown, sign_up_people,
   start_with_memory, stop, terms, upload_pass, withdrawal,
 }

@@ -1,11 +1,11 @@
 // Starts the built server on data from before withdrawals took twins. The server of commit b43ba33
-// wrote old_data/: the members of api.stet, and two twins, of which the second was withdrawn.
+// wrote it: a member for each role, and two twins, of which the second was withdrawn.
 import exec
 import json { Json }
 import web
-import ./api { check, order, restore, signed_in, start, Tile }
+import ./helpers/api { check, order, restore, signed_in, start, Tile }
 
-const old_data = embed "old_data/"
+const old_data = embed "data_from_before_twins/"
 const first = "0664853922aa293c515523acd27486f1"
 const second = "0664853922b1f82c13c5d3b414898311"
 

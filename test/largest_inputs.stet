@@ -6,7 +6,7 @@ import sha256
 import streams
 import tasks
 import web
-import ./api {
+import ./helpers/api {
   check, Manifest, member, order, order_within, preview, signed_in, start, Tile, upload,
 }
 

@@ -4,7 +4,9 @@ import exec
 import json
 import tasks
 import web
-import ./api { check, Manifest, member, order, preview, signed_in, start, Tile, upload, upload_at }
+import ./helpers/api {
+  check, Manifest, member, order, preview, signed_in, start, Tile, upload, upload_at,
+}
 
 fn status_of(client: web.Client, method: Str, path: Url, body: web.Body = :empty) -> Int {
   :response(reply) =

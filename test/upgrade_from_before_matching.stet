@@ -1,11 +1,11 @@
 // Starts the built server on data from before orders were matched. The server of commit c6e5187
-// wrote old_copies/: a station, a customer, two tiles, and two manifests for the same order.
+// wrote it: a station, a customer, two tiles, and two manifests for the same order.
 import exec
 import json { Json }
 import web
-import ./api { check, restore, signed_in, start }
+import ./helpers/api { check, restore, signed_in, start }
 
-const old_data = embed "old_copies/"
+const old_data = embed "data_from_before_matching/"
 const older = "06648b793acb80f2bfe155c9d0e0ee47"
 const newer = "06648b793acb814acfe94f2f17b24ce8"
 

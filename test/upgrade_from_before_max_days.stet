@@ -1,10 +1,10 @@
 // Starts the built server on data from before manifests had `why` and `max_days`. The server of
-// commit 19e146a wrote old_manifest/: a station, a customer, a tile of square 0,0 and one manifest.
+// commit 19e146a wrote it: a station, a customer, a tile of square 0,0 and one manifest.
 import exec
 import json
-import ./api { check, restore, signed_in, start }
+import ./helpers/api { check, restore, signed_in, start }
 
-const old_data = embed "old_manifest/"
+const old_data = embed "data_from_before_max_days/"
 const id = "066489132bb6a8b109df7b98f209a352"
 const tile = "066489132b9f392a9b7f59808fd2d71f"
 

@@ -1,6 +1,6 @@
 // Orders, lists and previews the largest field after each pass, until the archive is full.
-import /test/api { check }
-import /test/passes {
+import /test/helpers/api { check }
+import /test/helpers/passes {
   call, check_preview, expecting, listed, ordered, pass_size, People, send_order, sign_up_people,
   start_with_memory, stop, terms, upload_pass,
 }
