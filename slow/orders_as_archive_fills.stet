@@ -1,20 +1,22 @@
 // Orders, lists and previews the largest field after each pass, until the archive is full.
-import /test/helpers/api { check }
-import /test/helpers/passes {
-  call, check_preview, expecting, listed, ordered, pass_size, People, send_order, sign_up_people,
-  start_with_memory, stop, terms, upload_pass,
+import /test/helpers/api {
+  check, check_status, delete_manifest, expecting, list_manifests, Manifest, Order, order, People,
+  sign_up_people, start, stop,
 }
+import /test/helpers/passes { any_pass, check_preview, pass_size, upload_pass }
 
 fn check_bob(people: People, newest_pass: Int) {
-  check(listed(people.bob).size == 50, "the list is short")
+  check(list_manifests(people.bob).size == 50, "the list is short")
   check_preview(people.bob, newest_pass)
 }
 
 fn main() {
-  server = start_with_memory("400M")
+  server = start(memory: "400M")
   people = sign_up_people()
   check(upload_pass(people.station, 0).size == pass_size, "the first pass didn't fit")
-  for max_cloud in 2..=51 { _ = ordered(201, people.bob, terms(max_cloud: max_cloud)) }
+  for max_cloud in 2..=51 {
+    check_status(201, order(people.bob, Order { ..any_pass, max_cloud }))
+  }
 
   var pass = 1, was_refused = false
   loop {
@@ -22,12 +24,12 @@ fn main() {
     if ids.size < pass_size { break }
     check(not was_refused, "an order was refused, and then a whole pass fit")
 
-    reply = send_order(people.ann, terms())
+    reply = order(people.ann, any_pass)
     was_refused = reply.status == 507
     if not was_refused {
-      made = expecting(201, reply).parse_json<api.Manifest>()
+      made = expecting<Manifest>(201, reply)
       check(made.tiles.map(it => it.id) == ids, "the order didn't get the newest pass")
-      _ = expecting(204, call(people.ann, "DELETE", "/manifests/{made.id}"))
+      check_status(204, delete_manifest(people.ann, made.id))
     }
 
     check_bob(people, pass)

@@ -1,32 +1,31 @@
 // Fills the least memory that's supported with passes. Then it orders, reads, and withdraws two of
 // the passes.
-import /test/helpers/api { check, signed_in }
-import /test/helpers/passes {
-  call, check_preview, expecting, listed, ordered, pass_size, People, send_order, shown,
-  sign_up_people, start_with_memory, stop, terms, upload_pass, withdrawal,
+import /test/helpers/api {
+  check, check_status, download, expecting, list_manifests, log_in, Manifest, Order, order, People,
+  show_manifest, sign_up_people, start, stop, withdraw,
 }
+import /test/helpers/passes { check_preview, first_pass, long_reason, pass_size, upload_pass }
 
-fn withdraw(people: People, id: Str) {
-  _ = expecting(200, call(people.quality, "POST", "/tiles/{id}/withdrawal", withdrawal(id, 100)))
+fn withdraw_bad_tile(people: People, id: Str) {
+  check_status(200, withdraw(people.quality, id, long_reason(id, 100)))
 }
 
 fn check_reads(people: People, id: Str, bad_tiles: [Text], newest_pass: Int) {
-  _ = signed_in("/login", "quality")
-  manifest = shown(people.ann, id)
+  _ = log_in("quality")
+  manifest = show_manifest(people.ann, id)
   flagged = manifest.tiles.filter(it => it.withdrawn is not none).map(it => it.id)
   check(manifest.tiles.size == pass_size and flagged == bad_tiles, "the flags are wrong")
   check(manifest.withdrawn_count == bad_tiles.size, "the count of flags is wrong")
-  summaries = listed(people.ann).map(it => (it.id, it.withdrawn_count))
+  summaries = list_manifests(people.ann).map(it => (it.id, it.withdrawn_count))
   check(summaries == [(manifest.id, bad_tiles.size)], "the list is wrong")
   for _ in 0..10 { check_preview(people.ann, newest_pass) }
 }
 
 fn main() {
-  var server = start_with_memory("200M")
+  var server = start(memory: "200M")
   people = sign_up_people()
   var ids = upload_pass(people.station, 0), newest_pass = 0
-  first_day = terms(to: "2026-01-01")
-  made = ordered(201, people.ann, first_day)
+  made = expecting<Manifest>(201, order(people.ann, first_pass))
   loop {
     added = upload_pass(people.station, newest_pass + 1)
     ids.extend(added)
@@ -36,21 +35,22 @@ fn main() {
 
   Console.print("200M held {ids.size} tiles.")
   check(ids.size >= 120_000, "the archive is too small")
-  check(ordered(200, people.ann, first_day) == made, "the order wasn't matched")
-  _ = expecting(507, send_order(people.ann, terms(to: "2026-01-01", max_cloud: 11)))
+  matched = expecting<Manifest>(200, order(people.ann, first_pass))
+  check(matched == made, "the order wasn't matched")
+  check_status(507, order(people.ann, Order { ..first_pass, max_cloud: 11 }))
 
   corner = ids[pass_size - 1]
-  withdraw(people, corner)
+  withdraw_bad_tile(people, corner)
   check_reads(people, made.id, [corner], newest_pass)
 
   for id in ids[..2 * pass_size] {
-    if id != corner { withdraw(people, id) }
+    if id != corner { withdraw_bad_tile(people, id) }
   }
 
-  _ = expecting(410, call(people.ann, "GET", "/tiles/{ids[2 * pass_size - 1]}/image"))
+  check_status(410, download(people.ann, ids[2 * pass_size - 1]))
   check_reads(people, made.id, ids[..pass_size], newest_pass)
   stop(server)
-  server = start_with_memory("200M")
+  server = start(memory: "200M")
   check_reads(people, made.id, ids[..pass_size], newest_pass)
   stop(server)
 }

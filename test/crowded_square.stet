@@ -1,25 +1,27 @@
 // Crowds one square of the built server with tiles that share a label, and then with twins.
-import exec
-import json { Json }
 import tasks
 import web
-import ./helpers/api { check, member, signed_in, start, Tile, upload_at }
-
-data TilePage is Json { tiles: List<Tile>, next: Text? }
+import ./helpers/api {
+  check, check_status, expecting, list_tiles, People, sign_up_people, start, stop, Tile, upload,
+  withdraw,
+}
 
 type Run = stuck_clock | one_picture
 
-fn upload_one(station: web.Client, run: Run, x: Int, number: Int) -> Tile {
+fn upload_one(station: web.Client, run: Run, x: Int, number: Int) -> web.Response {
   match run {
-    :stuck_clock => upload_at(station, x, 0, Moment.epoch(), "picture {number}")
-    :one_picture => upload_at(station, x, 0, Moment.from_seconds(1 + number), "blank")
+    :stuck_clock => upload(station, x, 0, Moment.epoch(), "picture {number}")
+    :one_picture => upload(station, x, 0, Moment.from_seconds(1 + number), "blank")
   }
 }
 
 // Uploads 100 tiles of the run to square x,0, and returns how long that took.
 fn upload_batch(station: web.Client, run: Run, x: Int, batch: Int) -> Duration {
   began = Clock.monotonic()
-  _ = tasks.map_index(100, 8, i => upload_one(station, run, x, batch * 100 + i))
+  _ = tasks.map_index(100, 8, i => {
+    expecting<Tile>(201, upload_one(station, run, x, batch * 100 + i))
+  })
+
   Clock.monotonic() - began
 }
 
@@ -37,27 +39,17 @@ fn upload_run(station: web.Client, run: Run) {
   check(last < first * 2, "uploads slow down as the square fills")
 }
 
-fn list_square(quality: web.Client) -> List<Tile> {
-  var tiles = List<Tile>(), cursor = ""
-  loop {
-    page = quality.get_json<TilePage>("/tiles?x=0&y=0&limit=200&cursor={cursor}")
-    tiles.extend(page.tiles)
-    cursor = page.next else return tiles
-  }
-}
-
 fn main() {
   server = start()
-  boss = signed_in("/login", "boss")
-  (station, quality) = (member(boss, "station"), member(boss, "quality"))
+  People { station, quality, .. } = sign_up_people()
   for run in Run.all { upload_run(station, run) }
 
-  blank = upload_one(station, :one_picture, 0, 12_345)
-  _ = quality.post_json<Tile>("/tiles/{blank.id}/withdrawal", `{"reason":"blank"}`)
-  tiles = list_square(quality)
+  blank = expecting<Tile>(200, upload_one(station, :one_picture, 0, 12_345))
+  check_status(200, withdraw(quality, blank.id, "blank"))
+  tiles = list_tiles(quality, 0, 0)
   check(tiles.size == 40_000, "an upload wasn't stored")
   withdrawn = tiles.filter(it => it.withdrawn is not none)
   check(withdrawn.size == 20_000, "the wrong number of tiles were withdrawn")
   check(withdrawn.all(it => it.sha256 == blank.sha256), "another picture was withdrawn")
-  check(exec.stop(server, :term, 10s) is :exited(0), "the server didn't stop cleanly")
+  stop(server, time_limit: 10s)
 }
