@@ -1,6 +1,59 @@
 // Carries what's proved of the picker's choice among candidates over to a manifest and the archive.
 part of assembly
 
+spec fn ids_of(chosen: [Candidate?]) -> [Text] {
+  last = chosen.last() else return []
+  earlier = ids_of(chosen[..chosen.size - 1])
+  if last is some(tile) { earlier + [tile.id] } else { earlier }
+}
+
+spec fn squares_of(unavailable: [Unavailable]) -> [Square] { unavailable.map(it => it.square()) }
+
+spec fn left_out(squares: [Square], chosen: [Candidate?]) -> [Square] {
+  square = squares.last() else return []
+  last = chosen.last() else return []
+  earlier = left_out(squares[..squares.size - 1], chosen[..chosen.size - 1])
+  if last is none { earlier + [square] } else { earlier }
+}
+
+// What `sort_out` claims of its two lists.
+spec fn is_sorted_out(
+  squares: [Square],
+  chosen: [Candidate?],
+  tiles: [Text],
+  unavailable: [Square],
+) -> Bool {
+  squares.size == chosen.size
+    and tiles == ids_of(chosen)
+    and unavailable == left_out(squares, chosen)
+    and tiles.size + unavailable.size == squares.size
+    and (every i in 0..squares.size {
+      if chosen[i] is some(tile) { tiles.has(tile.id) } else { unavailable.has(squares[i]) }
+    })
+    and (every id in tiles {
+      any i in 0..squares.size { chosen[i] is some(tile) and tile.id == id }
+    })
+    and every square in unavailable {
+      any i in 0..squares.size { chosen[i] is none and squares[i] == square }
+    }
+}
+
+// Each reason was worked out from its own square's candidates.
+spec fn are_explained(
+  terms: Terms,
+  squares: [Square],
+  found: [List<Candidate>],
+  unavailable: [Unavailable],
+) -> Bool {
+  squares.size == found.size and every missing in unavailable {
+    any i in 0..squares.size {
+      missing.square() == squares[i]
+        and missing.why is some(why)
+        and picker.is_first_reason(why, terms, found[i])
+    }
+  }
+}
+
 // The steps from an order's squares to its manifest.
 spec data Steps {
   squares: List<Square>,

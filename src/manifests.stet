@@ -7,11 +7,12 @@ import server/private_rows { Private }
 import server/saved_state { Tx }
 import server/verbs { Verbs }
 import ./access { Viewer }
-import ./assembly { Preview }
+import ./assembly
 import ./coverage { MaxDays }
 import ./labels { CloudCover }
 import ./outline { Corner }
 import ./picker { Terms }
+import ./previews { Preview }
 import ./room { Memory }
 import ./state { database, Dates, Manifest, Saved, State, Unavailable }
 import ./tiles { PageSize, TileView }
@@ -346,18 +347,18 @@ data Inquiry is Json { outline: List<Corner>, from: Date, to: Date, max_cloud: C
 
 fn preview(caller: SignedIn<Text>, request: Request, inquiry: Inquiry) -> Preview {
   // It's only for a customer, and is of the outline and the terms that were sent.
-  claim before assembly.preview(seen, corners, asked) {
+  claim before previews.preview(seen, corners, asked) {
     seen.roles.row(caller.id) == :customer
       and corners == inquiry.outline
       and asked == Terms { from: inquiry.from, to: inquiry.to, max_cloud: inquiry.max_cloud }
   }
 
-  claim if succeeds { assembly.preview returned result }
+  claim if succeeds { previews.preview returned result }
 
   terms = checked_terms(inquiry.from, inquiry.to, inquiry.max_cloud)
   database.read(request, state => {
     _ = access.viewer_for(state, caller, :order)
-    assembly.preview(state, inquiry.outline, terms)
+    previews.preview(state, inquiry.outline, terms)
   })
 }
 

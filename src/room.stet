@@ -4,7 +4,7 @@
 import error
 import runtime
 import server/http { Request }
-import ./assembly { max_candidates }
+import ./archive { max_candidates }
 import ./state { State }
 
 // What the archive is reckoned to take. A manifest takes as much as a tile, and more for each of
