@@ -2,17 +2,13 @@
 import error
 import ./labels { Label, Square }
 import ./picker { Candidate, Terms }
-import ./promises { is_usable, square_of }
+import ./promises { is_in_dates, is_usable, square_of }
 import ./state { Place, place_of, State, Tile }
 import ./window { Tick, Window }
 
 // The most tiles that an order's squares may have in its dates, which keeps it within a request's
 // memory.
 pub const max_candidates = 1_000_000
-
-spec fn is_in_dates(label: Label, terms: Terms) -> Bool {
-  terms.from.start_of_day() <= label.taken_at < terms.to.start_of_day() + 24h
-}
 
 // Each candidate is a tile of this square from the order's dates, just as the archive has it.
 pub spec fn are_genuine(

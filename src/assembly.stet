@@ -1,47 +1,26 @@
 // Turns an order into a manifest, from the tiles that are in the archive now.
 import error
-import json { Json }
 import time { Date }
 import ./archive { are_complete, are_genuine }
-import ./coverage { MaxDays, Tally }
-import ./labels { Label, Square }
+import ./coverage { MaxDays }
+import ./labels { Square }
 import ./outline { BadOutline, Corner }
 import ./picker { Candidate, is_acceptable, Terms, Why, Windows }
 import ./promises { is_usable, square_of, time_of }
-import ./state { Dates, Manifest, Place, place_of, State, Tile, Unavailable }
-import ./window { is_no_worse, Tick, Window }
+import ./state { Dates, Manifest, State, Unavailable }
+import ./window { all_time, is_no_worse, Window }
 
 part assembly_lemmas
 
 pub fn assemble(state: State, corners: [Corner], terms: Terms, max_days: MaxDays?) -> Manifest {
-  // It answers the order that it was given, square by square.
+  // It answers the order that it was given, and keeps every promise in promises.stet.
   claim if succeeds {
     result.outline == corners and result.terms == terms and result.max_days == max_days
   }
 
-  claim if succeeds { promises.lists_each_square_once(state, result) }
-
-  // A customer is never given a tile that's withdrawn, too cloudy or from other dates.
-  claim if succeeds { promises.has_only_usable_tiles(state, result) }
-
-  // Nor are they told that a square is unavailable when the archive has a tile for it, unless their
-  // limit leaves that outside the window.
-  claim if succeeds { promises.withholds_no_square(state, result) }
-
-  // No other tiles in the archive would have made a tighter window, or one as tight and newer.
-  claim if succeeds { promises.has_its_tiles_dates(state, result) }
-  claim if succeeds { promises.has_tightest_dates(state, result) }
-  claim if succeeds { promises.has_tightest_span(state, result) }
-  claim if succeeds { promises.has_newest_tiles(state, result) }
-
-  // The window is within the customer's limit, and no other that is would cover more squares.
-  claim if succeeds { promises.keeps_its_limit(result) }
   claim if succeeds {
-    promises.has_fullest_window(state, outline.squares_under(corners), result)
+    promises.are_kept(state, outline.squares_under(corners), result)
   }
-
-  // Each square that's unavailable has the first reason that fits its own tiles.
-  claim if succeeds { promises.gives_true_reasons(state, result) }
 
   squares = field_squares(corners)
   found = archive.candidates_for(state, squares, terms)
@@ -71,9 +50,7 @@ pub fn without_withdrawn(state: State, draft: Manifest) -> Manifest {
   claim if every id in draft.tiles { state.withdrawal_of(id) is none } {
     succeeds and result == draft
   } else {
-    fails
-      or (promises.are_kept(state, result)
-        and promises.has_fullest_window(state, outline.squares_under(draft.outline), result))
+    fails or promises.are_kept(state, outline.squares_under(draft.outline), result)
   }
 
   if state.withdrawn_count(draft) == 0 {

@@ -273,7 +273,7 @@ proof fn stand_ins_serve_days(state: State, steps: Steps, days: Window, rival: W
   require serves_all_on(steps, days)
   claim picker.days_serve(rival, days, steps.manifest.terms, steps.found)
 
-  stand_ins_serve(state, steps, rival, Window { first: -(1 << 59), last: 1 << 59 })
+  stand_ins_serve(state, steps, rival, all_time)
 }
 
 proof fn tiles_are_inside(state: State, steps: Steps, windows: Windows) {

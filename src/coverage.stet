@@ -1,7 +1,7 @@
 // Finds the windows of dates in which the most squares have a tile.
 import ./window {
-  escapes, far_ahead, Gap, gaps_between, is_no_worse, leads_into, long_ago, Tick, tightest_past,
-  Window,
+  all_time, escapes, far_ahead, Gap, gaps_between, is_no_worse, leads_into, long_ago, Tick,
+  tightest_past, Window,
 }
 
 part coverage_lemmas
@@ -116,7 +116,7 @@ pub fn Tally.choices(self) -> List<Cover> {
   } else {
     @available == 0
   } by {
-    prove escapes(Window { first: -(1 << 59), last: 1 << 59 }, @gaps.keys())
+    prove escapes(all_time, @gaps.keys())
   }
 
   // If it fits a limit, the window that covers every available square is there already.

@@ -5,7 +5,7 @@ import json { Json }
 import time { Date }
 import ./coverage { holds_its_own, is_within, MaxDays, Tally }
 import ./labels { CloudCover }
-import ./window { covers, is_no_worse, Tick, tightest, Window }
+import ./window { all_time, covers, is_no_worse, Tick, tightest, Window }
 
 // What the customer will accept. The dates are in UTC, and all three limits are inclusive.
 pub data Terms { from: Date, to: Date, max_cloud: CloudCover }
@@ -241,8 +241,7 @@ fn fullest_days(terms: Terms, squares: [List<Candidate>], max_days: MaxDays) -> 
     tally.add_square(usable_days(terms, candidates))
   }
 
-  spec always = Window { first: -(1 << 59), last: 1 << 59 }
-  prove (tally.covered(always) == 0)
+  prove (tally.covered(all_time) == 0)
     == every candidates in squares { not is_available(terms, candidates) }
   tally.fullest_windows(max_days).last()?.days
 }

@@ -1,22 +1,27 @@
 // What a manifest promises its customer, in terms of the whole archive. Only claims use this.
 import ./coverage { holds_its_own, is_within, MaxDays }
-import ./labels { Square }
+import ./labels { Label, Square }
 import ./outline { overlaps }
 import ./picker { Terms, Why }
 import ./state { Dates, Manifest, State }
 import ./window { is_no_worse, Window }
 
-// All of the promises below but `has_fullest_window`, which takes the field's squares.
-pub spec fn are_kept(state: State, manifest: Manifest) -> Bool {
+// Every promise, each of which is defined below. `squares` is the field's.
+pub spec fn are_kept(state: State, squares: [Square], manifest: Manifest) -> Bool {
   lists_each_square_once(state, manifest)
+    // A customer is never given a tile that's withdrawn, too cloudy or from other dates.
     and has_only_usable_tiles(state, manifest)
+    // Nor is a square called unavailable when it needn't be, or for the wrong reason.
     and withholds_no_square(state, manifest)
+    and gives_true_reasons(state, manifest)
+    // The window is within the customer's limit, and no other that is would cover more squares.
+    and keeps_its_limit(manifest)
+    and has_fullest_window(state, squares, manifest)
+    // No other tiles in the archive would have made a tighter window, or one as tight and newer.
     and has_its_tiles_dates(state, manifest)
     and has_tightest_dates(state, manifest)
     and has_tightest_span(state, manifest)
     and has_newest_tiles(state, manifest)
-    and keeps_its_limit(manifest)
-    and gives_true_reasons(state, manifest)
 }
 
 pub spec fn square_of(state: State, id: Text) -> Square? { state.tiles.row(id)?.label.square }
@@ -30,11 +35,16 @@ pub spec fn day_of(state: State, id: Text) -> Int {
   time_of(state, id).floor_div(24 * 3600 * 1_000_000)
 }
 
+// The tile was taken in the order's dates, counting both of them whole.
+pub spec fn is_in_dates(label: Label, terms: Terms) -> Bool {
+  terms.from.start_of_day() <= label.taken_at < terms.to.start_of_day() + 24h
+}
+
 pub spec fn is_usable(state: State, id: Text, terms: Terms) -> Bool {
   state.tiles.row(id) is some(tile)
     and state.withdrawal_of(id) is none
     and tile.label.cloud <= terms.max_cloud
-    and terms.from.start_of_day() <= tile.label.taken_at < terms.to.start_of_day() + 24h
+    and is_in_dates(tile.label, terms)
 }
 
 // A square that the outline overlaps is there once, with a tile of its own or as unavailable. No
@@ -138,7 +148,7 @@ pub spec fn reason_for(state: State, square: Square, terms: Terms) -> Why {
 pub spec fn is_considered(state: State, id: Text, square: Square, terms: Terms) -> Bool {
   state.tiles.row(id) is some(tile)
     and tile.label.square == square
-    and terms.from.start_of_day() <= tile.label.taken_at < terms.to.start_of_day() + 24h
+    and is_in_dates(tile.label, terms)
 }
 
 // The window runs from the earliest tile's date to the latest's, and is none if there are no tiles.

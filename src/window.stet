@@ -8,6 +8,9 @@ pub type Tick = Int where -tick_reach <= it <= tick_reach
 // It includes both of its ends.
 pub data Window { first: Tick, last: Tick }
 
+// It has every Tick, in any unit.
+pub const all_time = Window { first: -tick_reach, last: tick_reach }
+
 pub fn Window.has(self, time: Tick) -> Bool { @first <= time <= @last }
 
 pub fn Window.width(self) -> Int { @last - @first }
@@ -43,7 +46,7 @@ pub fn tightest(squares: [List<Tick>]) -> Window? {
     if not times.is_empty() { gaps.append(gaps_between(times.sorted())) }
   }
 
-  prove covers(Window { first: -tick_reach, last: tick_reach }, squares)
+  prove covers(all_time, squares)
   tightest_past(gaps)
 }
 
