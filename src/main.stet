@@ -14,6 +14,7 @@ import server/saved_state
 import ./access
 import ./accounts
 import ./manifests
+import ./orders
 import ./state { admin_role, database }
 import ./tiles
 
@@ -37,6 +38,7 @@ const store_options = saved_state.Options {
 fn add_routes(edit router: http.Router<Text>) {
   accounts.add_routes(edit router)
   tiles.add_routes(edit router)
+  orders.add_routes(edit router)
   manifests.add_routes(edit router)
   router.health("/healthz", () => true)
 }
