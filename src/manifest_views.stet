@@ -66,6 +66,8 @@ pub fn view(state: State, id: Str, saved: Saved) -> ManifestView {
 // A manifest's tiles, and the JSON that comes before and after them.
 pub type Pieces { head: Text, tiles: List<TileView>, tail: Text }
 
+// Encodes the manifest with no tiles, and cuts that where they belong. The text that it cuts at can
+// only be this field's: a quote inside a JSON string is escaped, and no other field has that name.
 pub fn in_pieces(take shown: ManifestView) -> Pieces {
   listed = replace(edit shown.tiles, [])
   frame = json.encode(shown)
@@ -73,6 +75,7 @@ pub fn in_pieces(take shown: ManifestView) -> Pieces {
   Pieces { head: before + `"tiles":[`, tiles: listed, tail: after else panic("it has that field") }
 }
 
+// Passes the pieces to `add`. Together they are the JSON of the whole ManifestView.
 pub fn Pieces.write<E>(self, add: fn(Str) fails E) fails E {
   add(@head)
   for i, tile in @tiles {

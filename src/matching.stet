@@ -58,7 +58,8 @@ pub fn find_copy(state: State, viewer: Viewer, manifest: Manifest) -> Text? {
   none
 }
 
-pub data Placed { status: u16, id: Text }
+// The manifest that an order got, which is either new or a match.
+pub data Placed { id: Text, is_new: Bool }
 
 // Saves the manifest, unless the customer already has it.
 pub fn save(edit state: State, edit tx: Tx, draft: Manifest, memory: Memory) -> Placed {
@@ -73,12 +74,12 @@ pub fn save(edit state: State, edit tx: Tx, draft: Manifest, memory: Memory) -> 
       holds(old state, tx.user_id, id, assembly.without_withdrawn(old state, draft))
     }
 
-    result.status == if had_it { 200 } else { 201 }
+    result.is_new == not had_it
   }
 
   // A match changes nothing, so it can't take any quota.
-  claim if succeeds and result.status == 200 { identical(state, old state) }
-  claim if succeeds and result.status == 201 {
+  claim if succeeds and not result.is_new { identical(state, old state) }
+  claim if succeeds and result.is_new {
     state.manifests.row((tx.user_id, result.id)) == Private(tx.user_id, Saved {
       created_at: tx.now,
       manifest: assembly.without_withdrawn(old state, draft),
@@ -86,12 +87,14 @@ pub fn save(edit state: State, edit tx: Tx, draft: Manifest, memory: Memory) -> 
   }
 
   // A new one is saved only if there's room, and a refusal saves nothing.
-  claim if succeeds and result.status == 201 { memory.fits_tile_or_manifest(old state) }
+  claim if succeeds and result.is_new { memory.fits_tile_or_manifest(old state) }
   claim if fails { identical(state, old state) }
 
   viewer = access.writer_for(state, tx, :order)
   manifest = assembly.without_withdrawn(state, draft)
-  if find_copy(state, viewer, manifest) is some(known) { return Placed { status: 200, id: known } }
+  if find_copy(state, viewer, manifest) is some(known) {
+    return Placed { id: known, is_new: false }
+  }
 
   room.check(memory.fits_tile_or_manifest(state))
   id = tx.new_id()
@@ -99,5 +102,5 @@ pub fn save(edit state: State, edit tx: Tx, draft: Manifest, memory: Memory) -> 
     viewer.key(id),
     Private(tx.user_id, Saved { created_at: tx.now, manifest }),
   )
-  Placed { status: 201, id }
+  Placed { id, is_new: true }
 }

@@ -15,7 +15,7 @@ import ./outline { Corner }
 import ./picker { Terms }
 import ./previews { Preview }
 import ./room
-import ./state { database, Manifest }
+import ./state { database, Manifest, State }
 
 // This leaves room for the longest outline, even if it's written with indentation.
 const max_order_bytes = 256 << 10
@@ -51,6 +51,7 @@ fn checked_terms(from: Date, to: Date, max_cloud: CloudCover) -> Terms {
   Terms { from, to, max_cloud }
 }
 
+// The long work is done in a read, so that uploads don't wait for it. A short write then saves it.
 fn create(caller: SignedIn<Text>, request: Request, order: Order) -> Response {
   // What's saved was assembled from the outline and the terms that were sent.
   claim before matching.save(_, _, draft, _) {
@@ -58,46 +59,67 @@ fn create(caller: SignedIn<Text>, request: Request, order: Order) -> Response {
   }
 
   terms = checked_terms(order.from, order.to, order.max_cloud)
+  attempt = database.read(request, state => try_order(state, caller, order, terms))
+  placed = place(caller, request, attempt)
 
-  // The long work is done in a read, so that uploads don't wait for it.
-  (draft, earlier) = database.read(request, state => {
-    viewer = access.viewer_for(state, caller, :order)
-    made = assembly.assemble(state, order.outline, terms, order.max_days)
-    shown = matching.find_copy(state, viewer, made).map(id => manifests.view_own(state, caller, id))
-    (made, shown)
-  }) catch error.Error(refusal) {
-    if refusal.code != "too_many_tiles" { fail refusal }
-
-    // The extra tiles may have come after this order was first answered. The write gives a repeat
-    // its receipt, and refuses any other.
-    return redeem(caller, request, database.write(request, caller, (_, _) => fail refusal), none)
+  // If the read's match was the write's too, the reply is ready. So deleting that manifest just now
+  // can't turn the order into a 404.
+  if attempt is :assembled(_, some(shown)) and shown.id == placed.id {
+    return http.json_of(status_for(placed), shown)
   }
 
-  memory = room.measure()
-  fits_key = memory.fits_key_of(request)
-
-  // A repeat under an idempotency key gets this response again, so it holds only the status and the
-  // id. The reply is made from the current flags.
-  receipt = database.write(request, caller, (state, tx) => {
-    Placed { status, id } = matching.save(edit state, edit tx, draft, memory)
-    room.check(fits_key)
-    http.text(status, id)
-  })
-
-  redeem(caller, request, receipt, earlier)
+  http.json_of(status_for(placed), manifests.show(caller, request, placed.id))
 }
 
-// `earlier` is the manifest that the order matched before its write. If it still did in the write,
-// that's the reply, so that deleting it just then can't turn the order into a 404.
-fn redeem(
-  caller: SignedIn<Text>,
-  request: Request,
-  receipt: Response,
-  earlier: ManifestView?,
-) -> Response {
-  id = receipt.bytes()?.utf8() else panic("the receipt is an id")
-  if earlier is some(shown) and shown.id == id { return http.json_of(receipt.status, shown) }
-  http.json_of(receipt.status, manifests.show(caller, request, id))
+// What an order's read hands to its write.
+type Attempt =
+  | assembled(draft: Manifest, shown_match: ManifestView?)
+  // The extra tiles may have come after this order was first answered. Only the write can tell that
+  // it's a repeat under an idempotency key, so this refusal waits until then.
+  | too_many_tiles(error.Error)
+
+fn try_order(state: State, caller: SignedIn<Text>, order: Order, terms: Terms) -> Attempt {
+  viewer = access.viewer_for(state, caller, :order)
+  draft = assembly.assemble(
+    state, order.outline, terms, order.max_days,
+  ) catch error.Error(refusal) {
+    if refusal.code == "too_many_tiles" { return :too_many_tiles(refusal) }
+    fail refusal
+  }
+
+  shown_match =
+    matching.find_copy(state, viewer, draft).map(id => manifests.view_own(state, caller, id))
+  :assembled(draft, shown_match)
+}
+
+// A repeat under an idempotency key skips the change, and gets the first one's receipt.
+fn place(caller: SignedIn<Text>, request: Request, attempt: Attempt) -> Placed {
+  memory = room.measure()
+  fits_key = memory.fits_key_of(request)
+  receipt = database.write(request, caller, (state, tx) => match attempt {
+    :too_many_tiles(refusal) => fail refusal
+    :assembled(draft, _) => {
+      placed = matching.save(edit state, edit tx, draft, memory)
+      room.check(fits_key)
+      receipt_for(placed)
+    }
+  })
+
+  read_receipt(receipt)
+}
+
+fn status_for(placed: Placed) -> u16 {
+  if placed.is_new { 201 } else { 200 }
+}
+
+// A write has to return a response, which the library stores under the idempotency key. This one
+// isn't sent. It leaves out the manifest, so that a repeat's reply has the current flags. Receipts
+// are saved for a day, so their form can't change.
+fn receipt_for(placed: Placed) -> Response { http.text(status_for(placed), placed.id) }
+
+fn read_receipt(receipt: Response) -> Placed {
+  id = receipt.bytes()?.utf8() else panic("a receipt's body is an id")
+  Placed { id, is_new: receipt.status == 201 }
 }
 
 // An order without its `max_days`, which is refused here like any unknown field.
