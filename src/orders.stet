@@ -95,12 +95,11 @@ fn try_order(state: State, caller: SignedIn<Text>, order: Order, terms: Terms) -
 // A repeat under an idempotency key skips the change, and gets the first one's receipt.
 fn place(caller: SignedIn<Text>, request: Request, attempt: Attempt) -> Placed {
   memory = room.measure()
-  fits_key = memory.fits_key_of(request)
   receipt = database.write(request, caller, (state, tx) => match attempt {
     :too_many_tiles(refusal) => fail refusal
     :assembled(draft, _) => {
       placed = matching.save(edit state, edit tx, draft, memory)
-      room.check(fits_key)
+      memory.check_key(request)
       receipt_for(placed)
     }
   })

@@ -88,7 +88,6 @@ fn upload(caller: SignedIn<Text>, edit out: http.Stream, request: Request, sent:
   }
 
   memory = room.measure()
-  fits_key = memory.fits_key_of(request)
   attachments.receive(
     request,
     rules.caller(caller),
@@ -106,7 +105,7 @@ fn upload(caller: SignedIn<Text>, edit out: http.Stream, request: Request, sent:
       _ = access.writer_for(state, tx, :upload)
       error.check(image.blob.size > 0, "The body has to be the tile's image.", code: "empty_tile")
       reply = save_tile(edit state, edit tx, Tile { label, image, station: tx.user_id }, memory)
-      room.check(fits_key)
+      memory.check_key(request)
       reply
     },
   )
@@ -195,11 +194,7 @@ data NewWithdrawal is Json { reason: Reason, label_only: Bool = false }
 
 fn withdraw(caller: SignedIn<Text>, request: Request, id: Str, new: NewWithdrawal) -> Response {
   memory = room.measure()
-
-  // A key takes more room than its withdrawal, which is safe to repeat without one.
-  var author = rules.caller(caller)
-  if not memory.fits_key_or_member() { author = author.ignore_idempotency_key() }
-  database.write(request, author, (state, tx) => {
+  database.write(request, memory.drop_key_if_full(caller), (state, tx) => {
     save_withdrawal(edit state, edit tx, id, new, memory)
     respond(state, 200, id)
   })
@@ -247,7 +242,10 @@ fn save_withdrawal(edit state: State, edit tx: Tx, id: Str, new: NewWithdrawal, 
   _ = access.writer_for(state, tx, :withdraw)
   picture = error.found(state.tiles.get(id)).picture()
   withdrawal = Withdrawal { at: tx.now, by: tx.user_id, reason: new.reason }
-  tx.allow_when_full()  // A bad tile has to be stopped even when there's no room for new ones.
+
+  // A bad tile has to be stopped even when the library would refuse other writes. That leaves it to
+  // room.stet, which refuses a withdrawal only once it would take the room that requests need.
+  tx.allow_when_full()
   is_repeat = if new.label_only {
     state.is_withdrawn(id)
   } else {

@@ -76,3 +76,17 @@ test "with no room, what would add something gets 507 and saves nothing" {
     expect order(ann, Order { ..row_of(3), max_cloud: "11" }).status() == 201
   })
 }
+
+test "with no room for its key, an upload's own refusal comes first, and a repeat is answered" {
+  with_server(() => {
+    (station, quinn) = (member("station", "station"), member("quinn", "quality"))
+    first = upload(with_key(station, "earlier"), 0, 0, "2026-11-03", image: "striped")
+    expect withdraw(quinn, created_id(first)).status() == 200
+
+    runtime.simulate_memory_shortage(true)
+    twin = upload(with_key(station, "later"), 0, 0, "2026-11-04", image: "striped")
+    expect twin.status() == 409 and twin.text_at("error") == "withdrawn_picture"
+    repeat = upload(with_key(station, "earlier"), 0, 0, "2026-11-03", image: "striped")
+    expect repeat.status() == 201 and repeat.body == first.body
+  })
+}
