@@ -114,7 +114,11 @@ fn status_for(placed: Placed) -> u16 {
 // A write has to return a response, which the library stores under the idempotency key. This one
 // isn't sent. It leaves out the manifest, so that a repeat's reply has the current flags. Receipts
 // are saved for a day, so their form can't change.
-fn receipt_for(placed: Placed) -> Response { http.text(status_for(placed), placed.id) }
+fn receipt_for(placed: Placed) -> Response {
+  claim result.status == if placed.is_new { 201 } else { 200 }
+
+  http.text(status_for(placed), placed.id)
+}
 
 fn read_receipt(receipt: Response) -> Placed {
   id = receipt.bytes()?.utf8() else panic("a receipt's body is an id")

@@ -5,7 +5,7 @@ import json { Json }
 import time { Date }
 import ./coverage { holds_its_own, is_within, MaxDays, Tally }
 import ./labels { CloudCover }
-import ./window { all_time, covers, is_no_worse, Tick, tightest, Window }
+import ./window { all_time, is_no_worse, Tick, tightest, Window }
 
 // What the customer will accept. The dates are in UTC, and all three limits are inclusive.
 pub data Terms { from: Date, to: Date, max_cloud: CloudCover }

@@ -62,8 +62,8 @@ pub fn Memory.fits_tile_or_manifest(self, state: State) -> Bool {
 // The library keeps these, so they can only be measured.
 pub fn Memory.fits_key_or_member(self) -> Bool { @used < @share(keys_line) }
 
-// Their line leaves room for the largest reply. They stop sooner if the largest order that this
-// archive allows would need more than that.
+// The withdrawals' line leaves room for the largest reply. They stop sooner if the largest order
+// that this archive allows would need more than that.
 pub fn Memory.fits_withdrawal(self, state: State) -> Bool {
   // This archive was filled by an older server, or with more memory. It may have no room to keep
   // for requests, and that's no reason to go on sending a bad tile.
