@@ -237,6 +237,8 @@ fn counts_from(gaps: [SharedGap], start: Size, max_days: MaxDays) -> List<Int> {
   for width in 0..max_days {
     invariant counts.size == width and start <= next <= gaps.size
     invariant every passed in gaps[..next] { passed.key.before < first + width }
+
+    // Each count so far is that of the window which starts on `first` and has that width.
     invariant every days: Window {
       if days.first == first and 0 <= width_of(days) < width {
         counts[width_of(days)] == count_in(gaps, days)
